@@ -1,0 +1,3 @@
+# Variable Radius Cruise Aggregator
+
+An HTTP service that turns the prism-plot tallies of field tablets into stand tables.
