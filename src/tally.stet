@@ -4,8 +4,17 @@ import math { pi }
 // A tree's diameter at breast height, in inches.
 pub type Diameter = Decimal(2) where 0 < it <= 500
 
+pub type SquareFeet = Decimal(2)
+
 // A gauge's basal area factor: the square feet per acre that each counted tree stands for.
-pub type Factor = Decimal(2) where 0 < it <= 1_000
+pub type Factor = SquareFeet where 0 < it <= 1_000
+
+pub data Tree { species: Text, diameter: Diameter }
+
+pub const max_trees_per_plot = 500
+
+// The trees that were counted from one plot center. There may be none.
+pub data Tally { factor: Factor, trees: List<Tree> } where trees.size <= max_trees_per_plot
 
 // Returns the two-inch class, as its even midpoint. The 12-inch class is from 11.00 to 12.99.
 pub fn diameter_class(diameter: Diameter) -> Int {
@@ -38,4 +47,52 @@ spec fn circle_area(width: F64) -> F64 { pi * (width / 2.0) * (width / 2.0) }
 fn basal_area(diameter: Diameter) -> F64 {
   inches = F64(diameter)
   pi * inches * inches / 576.0
+}
+
+// The trees that one row of a stand table is about. A field that's none takes them all, so a group
+// can be a species' total, a class's total or the stand's.
+pub data Group { species: Text?, class: Int? }
+
+pub const all_trees = Group { species: none, class: none }
+
+pub spec fn is_in_group(tree: Tree, group: Group) -> Bool {
+  (group.species is none or group.species == tree.species)
+    and (group.class is none or group.class == diameter_class(tree.diameter))
+}
+
+// What the trees of one group stand for on one plot. The basal area is exact.
+pub data Share { count: Int = 0, trees_per_acre: F64 = 0.0, basal_area_per_acre: SquareFeet = 0 }
+
+// Returns the share of each group that has a tree on this plot.
+pub fn Tally.shares(self) -> Map<Group, Share> {
+  // Each tree is counted once in every group that it's in, and in no other.
+  claim every group: Group {
+    (result.get(group)?.count else 0) == @trees.count(tree => is_in_group(tree, group))
+  }
+
+  claim every _, share in result {
+    share.basal_area_per_acre.units == @factor.units * share.count
+  }
+
+  var shares = Map<Group, Share>()
+  for at, tree in @trees {
+    invariant every group: Group {
+      (shares.get(group)?.count else 0) == @trees[..at].count(each => is_in_group(each, group))
+    }
+
+    class = diameter_class(tree.diameter)
+    add_tree(edit shares, Group { species: tree.species, class }, @factor, tree)
+    add_tree(edit shares, Group { species: tree.species, class: none }, @factor, tree)
+    add_tree(edit shares, Group { species: none, class }, @factor, tree)
+    add_tree(edit shares, all_trees, @factor, tree)
+  }
+
+  shares
+}
+
+fn add_tree(edit shares: Map<Group, Share>, group: Group, factor: Factor, tree: Tree) {
+  edit share = shares.get_or_insert(group, Share {})
+  share.count += 1
+  share.trees_per_acre += trees_per_acre(factor, tree.diameter)
+  share.basal_area_per_acre += factor
 }
