@@ -20,15 +20,48 @@ pub fn rows(plots: [Tally]) -> List<Row> {
       and (row.basal_area_per_acre.standard_error is none) == (plots.size == 1)
   }
 
-  var shares_by_group = Map<Group, List<Share>>()
-  shares_by_group[tally.all_trees] = []
-  for plot in plots {
-    for group, share in plot.shares() { shares_by_group.get_or_insert(group, []).push(share) }
+  // No tree is left out of a row that it belongs in, or counted in one twice.
+  claim every row in result { row.count == tallied(plots, row.group) }
+  claim every group: Group {
+    if tallied(plots, group) > 0 {
+      any row in result { row.group == group }
+    }
   }
 
-  var table_rows = shares_by_group.map((group, shares) => row(group, shares, plots.size))
+  var table_rows = shares_by_group(plots).map((group, shares) => row(group, shares, plots.size))
   table_rows.sort_by(each => position(each.group))
   table_rows
+}
+
+spec fn tallied(plots: [Tally], group: Group) -> Int {
+  plots.sum(plot => plot.trees.count(tree => tally.is_in_group(tree, group)))
+}
+
+// Gives each group its shares on the plots where it has a tree.
+fn shares_by_group(plots: [Tally]) -> Map<Group, List<Share>> {
+  claim every group: Group { counted(result, group) == tallied(plots, group) }
+
+  var found = Map<Group, List<Share>>()
+  found[tally.all_trees] = []
+  for at, plot in plots {
+    invariant every group: Group { counted(found, group) == tallied(plots[..at], group) }
+
+    add_plot(edit found, plot.shares())
+  }
+
+  found
+}
+
+fn add_plot(edit found: Map<Group, List<Share>>, shares: Map<Group, Share>) {
+  claim every group: Group {
+    counted(found, group) == counted(old found, group) + (shares.get(group)?.count else 0)
+  }
+
+  for group, share in shares { found.get_or_insert(group, []).push(share) }
+}
+
+spec fn counted(found: Map<Group, List<Share>>, group: Group) -> Int {
+  if found.get(group) is some(shares) { shares.sum(share => share.count) } else { 0 }
 }
 
 // A total has a standard error of its own, since those of its parts don't add up.
