@@ -12,12 +12,14 @@ import server/saved_state
 import ./accounts
 import ./devices
 import ./state { database }
+import ./uploads
 
 const office_role = 1
 
 fn add_routes(edit router: http.Router<Text>) {
   accounts.add_routes(edit router)
   devices.add_routes(edit router)
+  uploads.add_routes(edit router)
   router.health("/healthz", () => true)
 }
 

@@ -1,5 +1,7 @@
 // These tests run the real server on a simulated network, disk and clock.
-import server/scenarios { TestClient, anonymous, as_user, kill, start, wait }
+import server/scenarios {
+  TestClient, anonymous, as_user, day, kill, move_clock, power_loss, start, stored_rows, wait,
+}
 
 with scenarios
 
@@ -32,5 +34,91 @@ test "a key takes a login, and the password too if the login is old" {
     wait(11m)
     expect office.post("/devices/t1/key", "").status() == 403
     expect office.post("/devices/t1/key", `{"password":"tall timber sale"}`).status() == 201
+  })
+}
+
+fn issue_key(office: TestClient, device: Str) -> Text {
+  office.post("/devices/{device}/key", "").text_at("key")
+}
+
+fn add_tablet(office: TestClient, device: Str) -> TestClient {
+  as_user(device).with_header("authorization", "Bearer {issue_key(office, device)}")
+}
+
+const one_fir = `[{"species":"DF","diameter":12}]`
+
+fn upload_body(sequence: Int, plot: Int, trees: Str = one_fir, stand: Str = "north") -> Text {
+  `{"sequence":`
+    + "{sequence},\"stand\":\"{stand}\",\"plot\":{plot},"
+    + `"basal_area_factor":20,"trees":`
+    + trees
+    + "}"
+}
+
+test "a resent upload changes nothing, even after a power loss and a year" {
+  with_server(() => {
+    tablet = add_tablet(log_in(), "t1")
+    first = tablet.post("/uploads", upload_body(1, plot: 1))
+    expect first.status() == 201 and first.body == `{"device":"t1","sequence":1}`
+    saved = stored_rows("uploads")
+    expect saved.size == 1
+
+    power_loss()
+    start([])
+    move_clock(day * 365)
+    again = tablet.post("/uploads", upload_body(1, plot: 1))
+    expect again.status() == 200 and again.body == first.body
+
+    different = tablet.post("/uploads", upload_body(1, plot: 2))
+    expect different.status() == 409 and different.text_at("error") == "sequence_reused"
+    expect stored_rows("uploads") == saved
+  })
+}
+
+test "each device has its own sequence numbers, which may arrive in any order" {
+  with_server(() => {
+    office = log_in()
+    (one, two) = (add_tablet(office, "t1"), add_tablet(office, "t2"))
+    expect one.post("/uploads", upload_body(9, plot: 1)).status() == 201
+    expect one.post("/uploads", upload_body(3, plot: 2)).status() == 201
+    expect two.post("/uploads", upload_body(9, plot: 3)).status() == 201
+  })
+}
+
+test "a plot takes one tally, whatever case its stand is in" {
+  with_server(() => {
+    office = log_in()
+    (one, two) = (add_tablet(office, "t1"), add_tablet(office, "t2"))
+    expect one.post("/uploads", upload_body(1, plot: 1)).status() == 201
+    for tablet in [one, two] {
+      refused = tablet.post("/uploads", upload_body(2, plot: 1, stand: "NORTH"))
+      expect refused.status() == 409 and refused.text_at("error") == "plot_taken"
+    }
+
+    expect two.post("/uploads", upload_body(2, plot: 1, stand: "south")).status() == 201
+  })
+}
+
+test "an upload that's out of range is refused whole" {
+  with_server(() => {
+    tablet = add_tablet(log_in(), "t1")
+    good = upload_body(1, plot: 1)
+    bad_bodies = [
+      good.replace(":12", ":0"),
+      good.replace(":12", ":-12"),
+      good.replace(":12", ":500.01"),
+      good.replace(":12", ":12.999"),
+      good.replace(":20", ":0"),
+      good.replace(":20", ":1000.01"),
+      good.replace("DF", " "),
+      good.replace("DF", "x".repeat(61)),
+      upload_body(-1, plot: 1),
+      upload_body(1, plot: -1),
+      upload_body(1, plot: 1, stand: ""),
+      upload_body(1, plot: 1, stand: "a/b"),
+      upload_body(1, plot: 1, "[" + `{"species":"DF","diameter":9},`.repeat(500) + one_fir[1..]),
+    ]
+    for body in bad_bodies { expect tablet.post("/uploads", body).status() == 400 }
+    expect tablet.post("/uploads", good).status() == 201
   })
 }

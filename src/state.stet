@@ -2,11 +2,36 @@
 // synced to a log on disk before its response is sent.
 import server/saved_state { Tx }
 import server/store
+import ./tally { Tally }
 
 // A field tablet. The library stores its key, as that of a team with the device's name.
 pub data Device { added_at: Moment }
 
-pub type State { pub devices: store.Table<Text, Device> = store.Table() }
+// Each device numbers its own uploads.
+pub type Sequence = Int where it >= 0
+
+pub type PlotNumber = Int where it >= 0
+
+pub data Upload { stand: Text, plot: PlotNumber, tally: Tally }
+
+pub data SavedUpload { upload: Upload, received_at: Moment }
+
+// A device's name and its sequence number.
+pub type UploadId = (Text, Sequence)
+
+pub data UploadIndexes { plot: store.Index<(Text, PlotNumber)> }
+
+pub UploadIndexes is store.Indexes<UploadId, SavedUpload> {
+  fn add_keys(edit self, _id: UploadId, saved: SavedUpload) {
+    @plot.add_unique((saved.upload.stand, saved.upload.plot))  // No plot is counted twice.
+  }
+}
+
+pub type State {
+  pub devices: store.Table<Text, Device> = store.Table(),
+  pub uploads: store.Table<UploadId, SavedUpload, store.InMemory, UploadIndexes> = store.Table(),
+}
+
 pub State is store.Tables
 
 pub const database = saved_state.Database<State>.new()
@@ -15,8 +40,12 @@ pub State is saved_state.Stored {
   keeps_members = true
 
   // This runs after every change, whichever route made it. If a rule is broken, nothing is saved.
-  fn rules(_before: State, after: State, edit _tx: Tx) {
+  fn rules(before: State, after: State, edit tx: Tx) {
     // A new table won't compile until it's listed here.
-    State { devices: _ } = after
+    State { devices: _, uploads } = after
+
+    uploads_are_fixed = uploads.all_old_rows(before.uploads, _ => false)
+    kept_uploads = tx.keeps_rule("a saved upload is never removed or altered", uploads_are_fixed)
+    proved require kept_uploads
   }
 }

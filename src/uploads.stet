@@ -1,0 +1,75 @@
+// The route that field tablets upload their tallies to.
+import error
+import json { Json }
+import unicode
+import server/api_keys
+import server/http { Request, Response, SignedIn }
+import server/rules
+import server/verbs { Verbs }
+import ./intake { Refusal }
+import ./names { Name }
+import ./state { database, PlotNumber, Sequence, Upload }
+import ./tally { Diameter, Factor, Tally, Tree, max_trees_per_plot }
+
+pub fn add_routes(edit router: http.Router<Text>) {
+  // This fits the most trees with the longest species, even if each character is escaped.
+  options = http.Options { caller_kinds: ["team_key"], max_body: 512 << 10 }
+  router.with(options, group => group.write("POST /uploads", upload))
+}
+
+type Species = Text
+  where it.char_count() <= 60 and not unicode.trim(it).is_empty(), "must be 1 to 60 characters"
+
+data SentTree { species: Species, diameter: Diameter }
+
+type SentTrees = List<SentTree> where it.size <= max_trees_per_plot
+
+data SentUpload is Json {
+  sequence: Sequence,
+  stand: Name,
+  plot: PlotNumber,
+  basal_area_factor: Factor,
+  trees: SentTrees,
+}
+
+fn SentUpload.to_upload(self) -> Upload {
+  trees =
+    @trees.map(tree => Tree { species: canonical_species(tree.species), diameter: tree.diameter })
+
+  Upload {
+    stand: names.canonical(@stand),
+    plot: @plot,
+    tally: Tally { factor: @basal_area_factor, trees },
+  }
+}
+
+// Cruisers type these, so "df" and "DF " are one species. Species codes are written in capitals.
+fn canonical_species(typed: Species) -> Text { unicode.upper(unicode.name_key(typed)) }
+
+data Receipt is Json { device: Text, sequence: Sequence }
+
+fn upload(caller: SignedIn<Text>, request: Request, sent: SentUpload) -> Response {
+  new_upload = sent.to_upload()
+
+  // The sequence number already marks a resend, and does so for good.
+  author = rules.caller(caller).ignore_idempotency_key()
+  database.write(request, author, (state, tx) => {
+    device = api_keys.team_of(tx.members, caller) else fail error.forbidden()
+    receipt = Receipt { device, sequence: sent.sequence }
+    match intake.receive(edit state, (device, sent.sequence), new_upload, tx.now) {
+      :saved => http.json_of(201, receipt)
+      :resent => http.json_of(200, receipt)
+      :refused(reason) => fail refusal_error(reason)
+    }
+  })
+}
+
+fn refusal_error(reason: Refusal) -> error.Error {
+  match reason {
+    :sequence_reused => error.conflict(
+      "this device has used that sequence number for a different tally",
+      code: "sequence_reused",
+    )
+    :plot_taken => error.conflict("that plot already has a tally", code: "plot_taken")
+  }
+}
