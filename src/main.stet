@@ -11,6 +11,7 @@ import server/members
 import server/saved_state
 import ./accounts
 import ./devices
+import ./stands
 import ./state { database }
 import ./uploads
 
@@ -20,6 +21,7 @@ fn add_routes(edit router: http.Router<Text>) {
   accounts.add_routes(edit router)
   devices.add_routes(edit router)
   uploads.add_routes(edit router)
+  stands.add_routes(edit router)
   router.health("/healthz", () => true)
 }
 

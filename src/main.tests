@@ -122,3 +122,54 @@ test "an upload that's out of range is refused whole" {
     expect tablet.post("/uploads", good).status() == 201
   })
 }
+
+// Three plots, one of them empty and one with another gauge.
+fn cruise_north(tablet: TestClient) {
+  first = `[{"species":"DF","diameter":12.0},{"species":"df ","diameter":11},`
+    + `{"species":"WH","diameter":13.0}]`
+  for body in [
+    upload_body(1, plot: 1, first),
+    upload_body(2, plot: 2).replace(`factor":20`, `factor":40`),
+    upload_body(3, plot: 3, "[]"),
+  ] {
+    expect tablet.post("/uploads", body).status() == 201
+  }
+}
+
+test "a stand's table matches one that was worked out by hand" {
+  with_server(() => {
+    office = log_in()
+    tablet = add_tablet(office, "t1")
+    cruise_north(tablet)
+    expect tablet.post("/uploads", upload_body(4, plot: 1, stand: "north-2")).status() == 201
+
+    reply = office.get("/stands/North/table")
+    expect reply.text_at("stand") == "north" and reply.int_at("plots") == 3
+    expect reply.int_at("rows.size") == 7
+    expect reply.contains(
+      `{"species":"DF","diameter_class":12,"trees_counted":3,`
+        + `"trees_per_acre":35.567,"trees_per_acre_se":17.838,`
+        + `"basal_area_per_acre":26.667,"basal_area_per_acre_se":13.333}`
+    )
+    expect reply.contains(
+      `{"species":null,"diameter_class":null,"trees_counted":4,`
+        + `"trees_per_acre":42.799,"trees_per_acre_se":22.730,`
+        + `"basal_area_per_acre":33.333,"basal_area_per_acre_se":17.638}`
+    )
+    expect office.get("/stands/nor/table").status() == 404
+  })
+}
+
+test "a stand has no standard errors until it has a second plot" {
+  with_server(() => {
+    office = log_in()
+    tablet = add_tablet(office, "t1")
+    for _ in 0..2 { _ = tablet.post("/uploads", upload_body(1, plot: 1)) }
+    single = office.get("/stands/north/table")
+    expect single.json_at("rows.0.trees_per_acre_se") == "null"
+    expect single.json_at("rows.0.basal_area_per_acre_se") == "null"
+
+    _ = tablet.post("/uploads", upload_body(2, plot: 2))
+    expect office.get("/stands/north/table").contains(`"trees_per_acre_se":0.000,`)
+  })
+}
