@@ -1,6 +1,7 @@
 // These tests run the real server on a simulated network, disk and clock.
 import server/scenarios {
-  TestClient, anonymous, as_user, day, kill, move_clock, power_loss, start, stored_rows, wait,
+  Reply, TestClient, anonymous, as_user, day, kill, move_clock, power_loss, start, stored_rows,
+  wait,
 }
 
 with scenarios
@@ -171,5 +172,41 @@ test "a stand has no standard errors until it has a second plot" {
 
     _ = tablet.post("/uploads", upload_body(2, plot: 2))
     expect office.get("/stands/north/table").contains(`"trees_per_acre_se":0.000,`)
+  })
+}
+
+// Returns the lines of a downloaded sheet, without its byte-order mark or quotes.
+fn sheet_lines(reply: Reply) -> List<Text> {
+  reply.body.trim_prefix("\u{feff}").replace(`"`, "").lines().map(line => Text(line))
+}
+
+test "the office downloads a stand's table as a sheet" {
+  with_server(() => {
+    office = log_in()
+    cruise_north(add_tablet(office, "t1"))
+    reply = office.get("/stands/north/table.csv")
+    expect reply.header("content-type").starts_with("text/csv")
+    expect reply.header("content-disposition").contains("north-stand-table.csv")
+    expect sheet_lines(reply) == [
+      "Species,Diameter class (in),Plots in stand,Trees counted,Trees per acre,Trees per acre SE,"
+        + "Basal area (sq ft per acre),Basal area SE",
+      "DF,12,3,3,35.567,17.838,26.667,13.333",
+      "DF,All classes,3,3,35.567,17.838,26.667,13.333",
+      "WH,14,3,1,7.233,7.233,6.667,6.667",
+      "WH,All classes,3,1,7.233,7.233,6.667,6.667",
+      "All species,12,3,3,35.567,17.838,26.667,13.333",
+      "All species,14,3,1,7.233,7.233,6.667,6.667",
+      "All species,All classes,3,4,42.799,22.730,33.333,17.638",
+    ]
+    expect office.get("/stands/south/table.csv").status() == 404
+  })
+}
+
+test "a single plot's sheet has blank standard errors, and a species can't be a formula" {
+  with_server(() => {
+    office = log_in()
+    _ = add_tablet(office, "t1").post("/uploads", upload_body(1, plot: 1).replace("DF", "=A1"))
+    lines = sheet_lines(office.get("/stands/north/table.csv"))
+    expect lines[1] == "'=A1,12,1,1,25.465,,20.000,"
   })
 }

@@ -1,7 +1,9 @@
 // The office's routes for stands and their tables.
+import csv
 import error
 import json { Json }
-import server/http { Request, Staff }
+import server/http { Request, Response, Staff }
+import server/sheets
 import server/verbs { Verbs }
 import ./estimate { Figure }
 import ./names { Name }
@@ -10,6 +12,7 @@ import ./state { database, State }
 
 pub fn add_routes(edit router: http.Router<Text>) {
   router.read("GET /stands/:stand/table", show_table)
+  router.read("GET /stands/:stand/table.csv", download_table)
 }
 
 // A species or a class that's none marks a total.
@@ -50,4 +53,45 @@ fn table_of(state: State, stand: Name) -> Table {
 
 fn show_table(_: Staff<Text>, request: Request, stand: Name) -> Table {
   database.read(request, state => table_of(state, stand))
+}
+
+fn download_table(_: Staff<Text>, request: Request, stand: Name) -> Response {
+  database.read(request, state => {
+    found = table_of(state, stand)
+    sheets.download("{found.stand}-stand-table.csv", sheet_of(found))
+  })
+}
+
+// A sheet for people keeps a spreadsheet from running a species' name as a formula.
+fn sheet_of(found: Table) -> csv.Writer {
+  var sheet = csv.Writer.for_people(',', [:words])
+  sheet.write_row([
+    "Species",
+    "Diameter class (in)",
+    "Plots in stand",
+    "Trees counted",
+    "Trees per acre",
+    "Trees per acre SE",
+    "Basal area (sq ft per acre)",
+    "Basal area SE",
+  ])
+
+  for row in found.rows {
+    sheet.write_row([
+      row.species else "All species",
+      if row.diameter_class is some(class) { "{class}" } else { "All classes" },
+      "{found.plots}",
+      "{row.trees_counted}",
+      "{row.trees_per_acre}",
+      blank_if_none(row.trees_per_acre_se),
+      "{row.basal_area_per_acre}",
+      blank_if_none(row.basal_area_per_acre_se),
+    ])
+  }
+
+  sheet
+}
+
+fn blank_if_none(figure: Figure?) -> Text {
+  if figure is some(known) { "{known}" } else { "" }
 }
