@@ -1,4 +1,5 @@
 // The office's routes for field tablets and their keys.
+import error
 import json { Json }
 import server/account
 import server/api_keys
@@ -6,10 +7,13 @@ import server/http { Created, Reply, Request, Response, Staff }
 import server/members
 import server/verbs { Verbs }
 import ./names { Name }
-import ./state { database, Device }
+import ./paging { Page, PageQuery }
+import ./state { database, Device, Sequence }
 
 pub fn add_routes(edit router: http.Router<Text>) {
+  router.read("GET /devices", list)
   router.with(members.slow, group => group.write("POST /devices/:device/key", issue_key))
+  router.write("DELETE /devices/:device/key", revoke_key)
 }
 
 // The library adds the key's text to this, as "key".
@@ -33,4 +37,32 @@ fn issue_key(caller: Staff<Text>, request: Request, device: Name) -> Response {
     rights: :team(name),
     max_keys: 1,
   )
+}
+
+// The device's uploads stay, and so its next key carries on with the same sequence numbers.
+fn revoke_key(caller: Staff<Text>, request: Request, device: Name) -> Response {
+  name = names.canonical(device)
+  database.write(request, caller, (state, tx) => {
+    if not state.devices.has(name) { fail error.not_found("there's no such device") }
+    api_keys.revoke_team_keys(edit tx, name)
+    http.empty(204)
+  })
+}
+
+data DeviceView { device: Text, added_at: Moment, has_key: Bool, highest_sequence: Sequence? }
+DeviceView is Json { writes_null = true }
+
+fn list(_: Staff<Text>, query: PageQuery) -> Page<DeviceView> {
+  (state, all_members) = (database.state(), database.members())
+  page = state.devices.all().page(query.from, query.limit, (name, device) => {
+    highest = state.uploads.all().under(name).reversed().limit(1).keys()
+    DeviceView {
+      device: name,
+      added_at: device.added_at,
+      has_key: not api_keys.list(all_members, :team(name)).is_empty(),
+      highest_sequence: highest.first()?.1,
+    }
+  })
+
+  Page { items: page.items, next: page.next }
 }

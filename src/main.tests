@@ -210,3 +210,23 @@ test "a single plot's sheet has blank standard errors, and a species can't be a 
     expect lines[1] == "'=A1,12,1,1,25.465,,20.000,"
   })
 }
+
+test "a revoked key stops at once, and the device's next key can't save an upload twice" {
+  with_server(() => {
+    office = log_in()
+    (lost, other) = (add_tablet(office, "t1"), add_tablet(office, "t2"))
+    expect lost.post("/uploads", upload_body(7, plot: 1)).status() == 201
+    expect office.delete("/devices/T1/key").status() == 204
+    expect office.delete("/devices/t3/key").status() == 404
+    expect lost.post("/uploads", upload_body(8, plot: 2)).status() == 401
+    expect other.post("/uploads", upload_body(1, plot: 3)).status() == 201
+
+    listed = office.get("/devices")
+    expect listed.json_at("items.0.has_key") == "false"
+    expect listed.int_at("items.0.highest_sequence") == 7
+    expect listed.json_at("items.1.has_key") == "true"
+
+    expect add_tablet(office, "t1").post("/uploads", upload_body(7, plot: 1)).status() == 200
+    expect office.get("/stands/north/table").int_at("plots") == 2
+  })
+}
