@@ -230,3 +230,15 @@ test "a revoked key stops at once, and the device's next key can't save an uploa
     expect office.get("/stands/north/table").int_at("plots") == 2
   })
 }
+
+test "a new password ends the office's sessions, but not the tablets' keys" {
+  with_server(() => {
+    office = log_in()
+    tablet = add_tablet(office, "t1")
+    changed = log_in()
+      .put("/password", `{"password":"tall timber sale","new_password":"second growth cedar"}`)
+    expect office.get("/devices").status() == 401
+    expect office.with_login(changed).get("/devices").status() == 200
+    expect tablet.post("/uploads", upload_body(1, plot: 1)).status() == 201
+  })
+}
