@@ -242,3 +242,24 @@ test "a new password ends the office's sessions, but not the tablets' keys" {
     expect tablet.post("/uploads", upload_body(1, plot: 1)).status() == 201
   })
 }
+
+test "a withdrawn tally makes way for its correction, and a resend doesn't bring it back" {
+  with_server(() => {
+    office = log_in()
+    tablet = add_tablet(office, "t1")
+    wrong = upload_body(1, plot: 1)
+    corrected = upload_body(2, plot: 1).replace("DF", "WH")
+    expect tablet.post("/uploads", wrong).status() == 201
+    expect tablet.post("/uploads", corrected).status() == 409
+
+    expect office.delete("/devices/t1/uploads/2").status() == 404
+    expect office.delete("/devices/t1/uploads/1").status() == 204
+    expect tablet.post("/uploads", wrong).status() == 200
+    expect office.get("/stands/north/table").status() == 404
+
+    expect tablet.post("/uploads", corrected).status() == 201
+    expect office.delete("/devices/t1/uploads/1").status() == 204
+    shown = office.get("/stands/north/table")
+    expect shown.int_at("plots") == 1 and shown.text_at("rows.0.species") == "WH"
+  })
+}

@@ -14,7 +14,9 @@ pub type PlotNumber = Int where it >= 0
 
 pub data Upload { stand: Text, plot: PlotNumber, tally: Tally }
 
-pub data SavedUpload { upload: Upload, received_at: Moment }
+// An upload that the office has withdrawn is in no stand table. It's kept, so that a late resend
+// can't bring it back.
+pub data SavedUpload { upload: Upload, received_at: Moment, is_withdrawn: Bool = false }
 
 // A device's name and its sequence number.
 pub type UploadId = (Text, Sequence)
@@ -23,6 +25,7 @@ pub data UploadIndexes { plot: store.Index<(Text, PlotNumber)> }
 
 pub UploadIndexes is store.Indexes<UploadId, SavedUpload> {
   fn add_keys(edit self, _id: UploadId, saved: SavedUpload) {
+    if saved.is_withdrawn { return }
     @plot.add_unique((saved.upload.stand, saved.upload.plot))  // No plot is counted twice.
   }
 }
@@ -44,8 +47,12 @@ pub State is saved_state.Stored {
     // A new table won't compile until it's listed here.
     State { devices: _, uploads } = after
 
-    uploads_are_fixed = uploads.all_old_rows(before.uploads, _ => false)
-    kept_uploads = tx.keeps_rule("a saved upload is never removed or altered", uploads_are_fixed)
+    uploads_are_fixed = uploads.all_changes(before.uploads, (_, old_row, new_row) => {
+      was = old_row else return true
+      new_row == SavedUpload { ..was, is_withdrawn: true }
+    })
+
+    kept_uploads = tx.keeps_rule("a saved upload can only be withdrawn", uploads_are_fixed)
     proved require kept_uploads
   }
 }

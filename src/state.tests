@@ -15,7 +15,11 @@ fn is_allowed(make_edit: fn(edit State)) -> Bool {
   tx.broken_rule is none
 }
 
-test "a saved upload is never removed or altered" {
+test "a saved upload can be withdrawn, but not removed or altered" {
+  withdrawn = SavedUpload { ..saved_plot(1), is_withdrawn: true }
+  expect is_allowed(state => state.uploads.put(("t1", 1), withdrawn))
+  altered = SavedUpload { ..saved_plot(2), is_withdrawn: true }
+  expect not is_allowed(state => state.uploads.put(("t1", 1), altered))
   expect is_allowed(state => state.uploads.insert(("t1", 2), saved_plot(2)))
   expect not is_allowed(state => state.uploads.remove(("t1", 1)))
   expect not is_allowed(state => state.uploads.put(("t1", 1), saved_plot(2)))

@@ -1,9 +1,9 @@
-// The route that field tablets upload their tallies to.
+// Field tablets upload their tallies, and the office withdraws those that are wrong.
 import error
 import json { Json }
 import unicode
 import server/api_keys
-import server/http { Request, Response, SignedIn }
+import server/http { Request, Response, SignedIn, Staff }
 import server/rules
 import server/verbs { Verbs }
 import ./intake { Refusal }
@@ -15,6 +15,7 @@ pub fn add_routes(edit router: http.Router<Text>) {
   // This fits the most trees with the longest species, even if each character is escaped.
   options = http.Options { caller_kinds: ["team_key"], max_body: 512 << 10 }
   router.with(options, group => group.write("POST /uploads", upload))
+  router.write("DELETE /devices/:device/uploads/:sequence", withdraw)
 }
 
 type Species = Text
@@ -72,4 +73,14 @@ fn refusal_error(reason: Refusal) -> error.Error {
     )
     :plot_taken => error.conflict("that plot already has a tally", code: "plot_taken")
   }
+}
+
+// This names the upload and not its plot, so that a repeat can't withdraw the correction too.
+fn withdraw(caller: Staff<Text>, request: Request, device: Name, sequence: Sequence) -> Response {
+  id = (names.canonical(device), sequence)
+  database.write(request, caller, (state, _) => {
+    was_found = state.uploads.update(id, saved => { saved.is_withdrawn = true })
+    if not was_found { fail error.not_found("there's no such upload") }
+    http.empty(204)
+  })
 }
