@@ -263,3 +263,26 @@ test "a withdrawn tally makes way for its correction, and a resend doesn't bring
     expect shown.int_at("plots") == 1 and shown.text_at("rows.0.species") == "WH"
   })
 }
+
+test "the office pages through stands, and sees who sent each plot" {
+  with_server(() => {
+    office = log_in()
+    expect office.get("/stands").body == `{"items":[],"next":null}`
+    tablet = add_tablet(office, "t1")
+    cruise_north(tablet)
+    _ = tablet.post("/uploads", upload_body(4, plot: 1, stand: "north-2"))
+    _ = tablet.post("/uploads", upload_body(5, plot: 1, stand: "east"))
+    _ = office.delete("/devices/t1/uploads/1")
+
+    expect office.get("/stands?limit=2").body
+      == `{"items":[{"stand":"east","plots":1},{"stand":"north","plots":2}],"next":"north"}`
+    expect office.get("/stands?limit=1&from=north").body
+      == `{"items":[{"stand":"north-2","plots":1}],"next":null}`
+
+    first = office.get("/stands/north/plots?limit=1")
+    expect first.int_at("items.0.plot") == 2 and first.text_at("items.0.device") == "t1"
+    expect first.contains(`"basal_area_factor":40.00,"trees":[{"species":"DF","diameter":12.00}]`)
+    second = office.get("/stands/north/plots?limit=1&from={first.text_at("next")}")
+    expect second.int_at("items.0.sequence") == 3 and second.json_at("next") == "null"
+  })
+}

@@ -7,12 +7,62 @@ import server/sheets
 import server/verbs { Verbs }
 import ./estimate { Figure }
 import ./names { Name }
+import ./paging { Page, PageQuery }
 import ./stand_table { Row }
-import ./state { database, State }
+import ./state { database, PlotNumber, Sequence, State }
+import ./tally { Factor, Tree }
 
 pub fn add_routes(edit router: http.Router<Text>) {
+  router.read("GET /stands", list_stands)
+  router.read("GET /stands/:stand/plots", list_plots)
   router.read("GET /stands/:stand/table", show_table)
   router.read("GET /stands/:stand/table.csv", download_table)
+}
+
+data StandView is Json { stand: Text, plots: Int }
+
+// A stand has no row of its own, so this skips from one stand's plots to the next's.
+fn list_stands(_: Staff<Text>, request: Request, query: PageQuery) -> Page<StandView> {
+  database.read(request, state => {
+    var items = List<StandView>(), last = copy query.from
+    while stand_after(state, last) is some(stand) {
+      if items.size == query.limit { return Page { items, next: last } }
+      plots = state.uploads.all_by(it => it.plot).under(stand).count()
+      items.push(StandView { stand, plots })
+      last = stand
+    }
+
+    Page { items, next: none }
+  })
+}
+
+fn stand_after(state: State, stand: Text) -> Text? {
+  state.uploads.all_by(it => it.plot).after(stand).limit(1).values().first()?.upload.stand
+}
+
+data PlotView is Json {
+  plot: PlotNumber,
+  device: Text,
+  sequence: Sequence,
+  received_at: Moment,
+  basal_area_factor: Factor,
+  trees: List<Tree>,
+}
+
+fn list_plots(_: Staff<Text>, request: Request, stand: Name, query: PageQuery) -> Page<PlotView> {
+  database.read(request, state => {
+    plots = state.uploads.all_by(it => it.plot).under(names.canonical(stand))
+    page = plots.page(query.from, query.limit, ((device, sequence), saved) => PlotView {
+      plot: saved.upload.plot,
+      device,
+      sequence,
+      received_at: saved.received_at,
+      basal_area_factor: saved.upload.tally.factor,
+      trees: saved.upload.tally.trees,
+    })
+
+    Page { items: page.items, next: page.next }
+  })
 }
 
 // A species or a class that's none marks a total.
