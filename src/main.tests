@@ -1,4 +1,6 @@
 // These tests run the real server on a simulated network, disk and clock.
+import tasks
+import server/fakes
 import server/scenarios {
   Reply, TestClient, anonymous, as_user, day, kill, move_clock, power_loss, start, stored_rows,
   wait,
@@ -284,5 +286,77 @@ test "the office pages through stands, and sees who sent each plot" {
     expect first.contains(`"basal_area_factor":40.00,"trees":[{"species":"DF","diameter":12.00}]`)
     second = office.get("/stands/north/plots?limit=1&from={first.text_at("next")}")
     expect second.int_at("items.0.sequence") == 3 and second.json_at("next") == "null"
+  })
+}
+
+// An upload as it goes over the wire.
+fn raw_upload(key: Str, body: Str) -> Text {
+  "POST /uploads HTTP/1.1\r\nHost: 127.0.0.1\r\nConnection: close\r\n"
+    + "Authorization: Bearer {key}\r\nContent-Type: application/json\r\n"
+    + "Content-Length: {body.size}\r\n\r\n{body}"
+}
+
+test "a tablet that loses its signal partway through an upload sends it again" {
+  with_server(() => {
+    office = log_in()
+    request = raw_upload(issue_key(office, "t1"), upload_body(1, plot: 1))
+    for size in 1..request.size by 7 {
+      (reply, _) = fakes.send_request(8090, request[..size], half_close: true, read_delay_ms: 0)
+      expect reply != "refused" and not reply.starts_with("HTTP/1.1 2")
+    }
+
+    expect office.get("/stands/north/table").status() == 404
+
+    for status in [201, 200] {
+      (reply, _) = fakes.send_request(8090, request, half_close: false, read_delay_ms: 5_000)
+      expect reply.starts_with("HTTP/1.1 {status}")
+    }
+
+    expect office.get("/stands/north/table").int_at("rows.0.trees_counted") == 1
+  })
+}
+
+test "of several copies that arrive together, just one is saved" {
+  with_server(() => {
+    office = log_in()
+    tablet = add_tablet(office, "t1")
+    statuses = simulate(only: [], () => {
+      tasks.map_index(3, _ => tablet.post("/uploads", upload_body(1, plot: 1)).status())
+    })
+
+    expect statuses.sorted() == [200, 200, 201]
+    expect office.get("/stands/north/table").int_at("rows.0.trees_counted") == 1
+  })
+}
+
+test "of two tablets that send one plot together, just one is saved" {
+  with_server(() => {
+    office = log_in()
+    tablets = [add_tablet(office, "t1"), add_tablet(office, "t2")]
+    statuses = simulate(only: [], () => {
+      tasks.map_index(2, i => tablets[i].post("/uploads", upload_body(1, plot: 1)).status())
+    })
+
+    expect statuses.sorted() == [201, 409]
+    expect office.get("/stands/north/table").int_at("plots") == 1
+  })
+}
+
+// Each run has a different fault: a crash, a power loss, a full disk or a failed sync.
+test "whatever fails, an acknowledged tally is kept and a resend isn't counted twice" {
+  with_server(() => {
+    office = log_in()
+    tablet = add_tablet(office, "t1")
+    replies = simulate(() => tasks.map_index(3, i => tablet.post("/uploads", upload_body(i, i))))
+
+    for i, reply in replies {
+      status = tablet.post("/uploads", upload_body(i, i)).status()
+      expect status == 200 or (status == 201 and reply.end is not :status(201))
+    }
+
+    power_loss()
+    start([])
+    shown = office.get("/stands/north/table")
+    expect shown.int_at("plots") == 3 and shown.int_at("rows.0.trees_counted") == 3
   })
 }
