@@ -54,14 +54,11 @@ DeviceView is Json { writes_null = true }
 
 fn list(_: Staff<Text>, query: PageQuery) -> Page<DeviceView> {
   (state, all_members) = (database.state(), database.members())
-  page = state.devices.all().page(query.from, query.limit, (name, device) => {
-    highest = state.uploads.all().under(name).reversed().limit(1).keys()
-    DeviceView {
-      device: name,
-      added_at: device.added_at,
-      has_key: not api_keys.list(all_members, :team(name)).is_empty(),
-      highest_sequence: highest.first()?.1,
-    }
+  page = state.devices.all().page(query.from, query.limit, (name, device) => DeviceView {
+    device: name,
+    added_at: device.added_at,
+    has_key: not api_keys.list(all_members, :team(name)).is_empty(),
+    highest_sequence: state.highest_sequence(name),
   })
 
   Page { items: page.items, next: page.next }

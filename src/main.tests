@@ -88,6 +88,19 @@ test "each device has its own sequence numbers, which may arrive in any order" {
   })
 }
 
+test "a tablet can ask how far its own sequence numbers have got" {
+  with_server(() => {
+    office = log_in()
+    (one, two) = (add_tablet(office, "t1"), add_tablet(office, "t10"))
+    for sequence in [10, 9] {
+      _ = two.post("/uploads", upload_body(sequence, plot: sequence))
+    }
+
+    expect one.get("/uploads/progress").body == `{"device":"t1","highest_sequence":null}`
+    expect two.get("/uploads/progress").body == `{"device":"t10","highest_sequence":10}`
+  })
+}
+
 test "a plot takes one tally, whatever case its stand is in" {
   with_server(() => {
     office = log_in()

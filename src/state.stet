@@ -37,6 +37,10 @@ pub type State {
 
 pub State is store.Tables
 
+pub fn State.highest_sequence(self, device: Text) -> Sequence? {
+  @uploads.all().under(device).reversed().limit(1).keys().first()?.1
+}
+
 pub const database = saved_state.Database<State>.new()
 
 pub State is saved_state.Stored {

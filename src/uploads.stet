@@ -12,9 +12,13 @@ import ./state { database, PlotNumber, Sequence, Upload }
 import ./tally { Diameter, Factor, Tally, Tree, max_trees_per_plot }
 
 pub fn add_routes(edit router: http.Router<Text>) {
-  // This fits the most trees with the longest species, even if each character is escaped.
-  options = http.Options { caller_kinds: ["team_key"], max_body: 512 << 10 }
-  router.with(options, group => group.write("POST /uploads", upload))
+  // The body fits the most trees with the longest species, even if each character is escaped.
+  for_tablets = http.Options { caller_kinds: ["team_key"], max_body: 512 << 10 }
+  router.with(for_tablets, group => {
+    group.write("POST /uploads", upload)
+    group.read("GET /uploads/progress", show_progress)
+  })
+
   router.write("DELETE /devices/:device/uploads/:sequence", withdraw)
 }
 
@@ -73,6 +77,15 @@ fn refusal_error(reason: Refusal) -> error.Error {
     )
     :plot_taken => error.conflict("that plot already has a tally", code: "plot_taken")
   }
+}
+
+data Progress { device: Text, highest_sequence: Sequence? }
+Progress is Json { writes_null = true }
+
+// Lets a tablet try its key, and tells one that was reset or replaced where to resume numbering.
+fn show_progress(caller: SignedIn<Text>) -> Progress {
+  device = api_keys.team_of(database.members(), caller) else fail error.forbidden()
+  Progress { device, highest_sequence: database.state().highest_sequence(device) }
 }
 
 // This names the upload and not its plot, so that a repeat can't withdraw the correction too.
