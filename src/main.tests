@@ -1,6 +1,8 @@
 // These tests run the real server on a simulated network, disk and clock.
 import tasks
+import server/access_test { Customer }
 import server/fakes
+import server/request_search
 import server/scenarios {
   Reply, TestClient, anonymous, as_user, day, kill, move_clock, power_loss, start, stored_rows,
   wait,
@@ -372,4 +374,56 @@ test "whatever fails, an acknowledged tally is kept and a resend isn't counted t
     shown = office.get("/stands/north/table")
     expect shown.int_at("plots") == 3 and shown.int_at("rows.0.trees_counted") == 3
   })
+}
+
+test "only a tablet can upload, and it can't use the office's routes" {
+  with_server(() => {
+    office = log_in()
+    tablet = add_tablet(office, "t1")
+    cruise_north(tablet)
+    body = upload_body(4, plot: 4)
+    expect anonymous().post("/uploads", body).status() == 401
+    expect office.post("/uploads", body).status() == 401
+    expect tablet.post("/uploads", body.replace(`"plot"`, `"device":"t2","plot"`)).status() == 400
+
+    for (method, path) in [
+      ("GET", "/devices"),
+      ("POST", "/devices/t2/key"),
+      ("DELETE", "/devices/t1/key"),
+      ("DELETE", "/devices/t1/uploads/1"),
+      ("GET", "/stands"),
+      ("GET", "/stands/north/plots"),
+      ("GET", "/stands/north/table"),
+      ("GET", "/stands/north/table.csv"),
+    ] {
+      expect anonymous().call(method, path, "").status() == 401
+      expect tablet.call(method, path, "").status() == 401
+    }
+  })
+}
+
+// The next two tests find each route by themselves, including any that's added later. There's only
+// one office, so each of their customers is a crew of it, with two tablets and a stand.
+fn set_up_crew(name: Str) -> Customer {
+  office = log_in()
+  (tablet, spare) = (add_tablet(office, name), add_tablet(office, "{name}-spare"))
+  for i in 1..=2 {
+    _ = tablet.post("/uploads", upload_body(i, plot: i, stand: name))
+  }
+
+  _ = office.delete("/devices/{name}/uploads/2")
+  Customer {
+    people: [office, tablet],
+    refused: [(tablet, "/* except /uploads/* /login /healthz"), (office, "/uploads/*")],
+    leavers: [(spare, office.new_request("DELETE", "/devices/{name}-spare/key", ""))],
+  }
+}
+
+test "each route refuses those that it isn't for" {
+  set_time_limit(5m)
+  access_test.run(with_server, set_up_crew, [:shared("/*")])
+}
+
+test "no sequence of requests breaks a rule or gets a 500" (seed: request_search.Seed) {
+  request_search.run(with_server, seed, set_up_crew)
 }
