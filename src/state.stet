@@ -21,11 +21,18 @@ pub data SavedUpload { upload: Upload, received_at: Moment, is_withdrawn: Bool =
 // A device's name and its sequence number.
 pub type UploadId = (Text, Sequence)
 
-pub data UploadIndexes { plot: store.Index<(Text, PlotNumber)> }
+pub data UploadIndexes {
+  plot: store.Index<(Text, PlotNumber)>,
+  stand_trees: store.Index<Text>,
+  device_trees: store.Index<Text>,
+}
 
 pub UploadIndexes is store.Indexes<UploadId, SavedUpload> {
-  fn add_keys(edit self, _id: UploadId, saved: SavedUpload) {
+  fn add_keys(edit self, id: UploadId, saved: SavedUpload) {
+    trees = saved.upload.tally.trees.size
+    @device_trees.add_amount(id.0, trees)
     if saved.is_withdrawn { return }
+    @stand_trees.add_amount(saved.upload.stand, trees)
     @plot.add_unique((saved.upload.stand, saved.upload.plot))  // No plot is counted twice.
   }
 }

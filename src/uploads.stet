@@ -76,6 +76,9 @@ fn refusal_error(reason: Refusal) -> error.Error {
       code: "sequence_reused",
     )
     :plot_taken => error.conflict("that plot already has a tally", code: "plot_taken")
+    :stand_full => error.conflict("that stand has too many plots or trees", code: "stand_full")
+    :device_full =>
+      error.conflict("this device has sent too many plots or trees", code: "device_full")
   }
 }
 
