@@ -15,8 +15,12 @@ import ./tally { Factor, Tree }
 pub fn add_routes(edit router: http.Router<Text>) {
   router.read("GET /stands", list_stands)
   router.read("GET /stands/:stand/plots", list_plots)
-  router.read("GET /stands/:stand/table", show_table)
-  router.read("GET /stands/:stand/table.csv", download_table)
+
+  // A stand that's at its quotas can have a table of 200,000 rows.
+  router.with(http.Options { cpu: 20s, memory: 1 << 30 }, group => {
+    group.read("GET /stands/:stand/table", show_table)
+    group.read("GET /stands/:stand/table.csv", download_table)
+  })
 }
 
 data StandView is Json { stand: Text, plots: Int }
@@ -101,8 +105,9 @@ fn table_of(state: State, stand: Name) -> Table {
   Table { stand: name, plots: plots.size, rows: stand_table.rows(plots).map(table_row) }
 }
 
-fn show_table(_: Staff<Text>, request: Request, stand: Name) -> Table {
-  database.read(request, state => table_of(state, stand))
+// The JSON is written inside the read, where a long table doesn't hold up other requests.
+fn show_table(_: Staff<Text>, request: Request, stand: Name) -> Response {
+  database.read(request, state => http.json_of(200, table_of(state, stand)))
 }
 
 fn download_table(_: Staff<Text>, request: Request, stand: Name) -> Response {
