@@ -34,6 +34,10 @@ pub fn receive(
     state.uploads.row(id)?.upload == upload
   }
 
+  // Only a first upload is called saved, and it touches no other.
+  claim if result is :saved { (old state).uploads.row(id) is none }
+  claim state.uploads.differs_only_at((old state).uploads, id)
+
   if state.uploads.get(id) is some(earlier) {
     return if earlier.upload == upload { :resent } else { :refused(:sequence_reused) }
   }
