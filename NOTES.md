@@ -21,3 +21,28 @@
 5. No plot is counted twice, and a plot with no trees of some kind counts as a zero for that kind.
 6. A tally that the server has acknowledged is never lost or altered.
 7. Only a tablet with a live key can upload, and only as itself. Only the office sees the results.
+
+## Other rules
+- There's one office, and its account can use every office route. Starting the server with another
+  OFFICE_NAME adds a second such account. A name that's already there keeps its password.
+- A device has at most one key, so asking for a second gets 409 until the first is revoked. Sequence
+  numbers belong to the device, and carry over to its next key.
+- Sequence and plot numbers are whole numbers from 0. Uploads may come in any order, and with gaps.
+- A resend is recognized for good, even once its upload is withdrawn. It has to list the same trees
+  in the same order.
+- An upload that's refused doesn't use up its sequence number, so it may be saved if it's sent later.
+- A withdrawal can't be undone, but the tally can be uploaded again under a new sequence number.
+- A stand exists while it has a plot that isn't withdrawn. Nobody creates it first.
+- A stand's or a device's name is 1 to 64 ASCII letters, digits, hyphens or underscores. Its case is
+  ignored, and it's shown in lower case.
+- A species is any text of 1 to 60 characters. Its case and the spaces around it are ignored, and
+  it's shown in capitals.
+- A diameter is in inches, above 0 and up to 500. A factor is in square feet per acre, above 0 and up
+  to 1,000. Both have two decimal places at most, and more is refused and not rounded.
+- A tree is expanded by its measured diameter, and not by its class's midpoint.
+- A stand's plots may have different factors. Each has the same weight, including one with no trees.
+- A standard error is the plots' sample standard deviation over the square root of their number, with
+  no finite population correction. A total has its own, from each plot's total.
+- Figures are rounded to three places, each by itself, so rows may not add up in the last digit.
+- A plot has at most 500 trees. A stand has at most 10,000 plots and 100,000 trees. A device may save
+  100,000 uploads and 1,000,000 trees, counting those that were withdrawn.

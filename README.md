@@ -1,3 +1,88 @@
 # Variable Radius Cruise Aggregator
 
-An HTTP service that turns the prism-plot tallies of field tablets into stand tables.
+An HTTP service for a timber cruise. Field tablets upload the tallies of their prism plots, as many
+times as they like. The office downloads a stand table: trees and basal area per acre by species and
+two-inch diameter class, with standard errors across plots.
+
+## Running it
+
+    stet build
+    OFFICE_NAME=office OFFICE_PASSWORD='tall timber sale' tmp/main
+
+Those two settings make the office's account at the first start. It listens on 127.0.0.1:8080 and
+saves its data in data/, unless you set HOST, PORT or DATA. Keys and passwords travel in the
+requests, so put it behind TLS before tablets use it.
+
+Log in, give a tablet its key, upload two plots and download the table:
+
+    URL=http://127.0.0.1:8080
+    field() { python3 -c "import json, sys; print(json.load(sys.stdin)['$1'])"; }
+    TOKEN=$(curl -s $URL/login --json '{"name": "office", "password": "tall timber sale"}' | field token)
+    KEY=$(curl -s -X POST $URL/devices/tablet-1/key -H "Authorization: Bearer $TOKEN" | field key)
+
+    curl -s $URL/uploads -H "Authorization: Bearer $KEY" --json '{
+      "sequence": 1, "stand": "north-40", "plot": 1, "basal_area_factor": 20,
+      "trees": [{"species": "DF", "diameter": 12.4}, {"species": "DF", "diameter": 13.0}]}'
+    curl -s $URL/uploads -H "Authorization: Bearer $KEY" --json '{
+      "sequence": 2, "stand": "north-40", "plot": 2, "basal_area_factor": 20,
+      "trees": [{"species": "DF", "diameter": 11.0}]}'
+
+    curl -s $URL/stands/north-40/table.csv -H "Authorization: Bearer $TOKEN"
+
+| Species | Diameter class (in) | Plots in stand | Trees counted | Trees per acre | Trees per acre SE | Basal area (sq ft per acre) | Basal area SE |
+|-|-|-|-|-|-|-|-|
+| DF | 12 | 2 | 2 | 27.077 | 3.228 | 20.000 | 0.000 |
+| DF | 14 | 2 | 1 | 10.849 | 10.849 | 10.000 | 10.000 |
+| DF | All classes | 2 | 3 | 37.926 | 7.621 | 30.000 | 10.000 |
+| All species | 12 | 2 | 2 | 27.077 | 3.228 | 20.000 | 0.000 |
+| All species | 14 | 2 | 1 | 10.849 | 10.849 | 10.000 | 10.000 |
+| All species | All classes | 2 | 3 | 37.926 | 7.621 | 30.000 | 10.000 |
+
+## Routes
+
+| For a tablet | |
+|-|-|
+| `POST /uploads` | One plot's tally. 201 if it's saved now, and 200 if it was saved before. A 409 has the `error` `sequence_reused`, `plot_taken`, `stand_full` or `device_full`, and saves nothing |
+| `GET /uploads/progress` | The device's name and highest saved sequence number. A tablet that was reset has to carry on above it |
+
+| For the office | |
+|-|-|
+| `POST /login`, `POST /logout` | Begin and end a session |
+| `PUT /password` | Takes `password` and `new_password` |
+| `GET /devices` | The devices, and whether each has a key |
+| `POST /devices/:device/key` | Makes the device's key, and shows it this once. Send `password` too if you logged in over ten minutes ago |
+| `DELETE /devices/:device/key` | Revokes it |
+| `GET /stands` | The stands, and how many plots each has |
+| `GET /stands/:stand/plots` | The tallies, each with its device and sequence number |
+| `DELETE /devices/:device/uploads/:sequence` | Withdraws a wrong tally, so that its plot can be uploaded again under a new sequence number |
+| `GET /stands/:stand/table` | The stand table as JSON. A null species or class marks a total, and a single plot's standard errors are null |
+| `GET /stands/:stand/table.csv` | The same as a sheet, where those standard errors are blank |
+
+A list has `items` and `next`. Pass `next` as `?from=` for the next page, and `?limit=` for up to 200
+items. `GET /healthz` is open to anyone. NOTES.md has the limits and the smaller rules.
+
+## What's proved, and what isn't
+
+Proved, for every input:
+- Every diameter falls into exactly one two-inch class, and one on a boundary goes to the upper.
+- The trees per acre that one counted tree stands for, times its basal area, is the factor, to one
+  part in a trillion. On a plot, basal area per acre is exactly the factor times the count.
+- Each row of a table counts just the trees of its species and class on the plots that it's given,
+  and every tree has its row.
+- A table of one plot has no standard errors, and a table of more has them all.
+- Receiving an upload whose device and sequence number are already saved changes nothing. An upload
+  is only reported as saved or resent if it's in the data, and one that's refused leaves no trace.
+- No route removes or alters a saved upload, except to mark it as withdrawn.
+
+Checked at run time: the ranges of what's uploaded, and, on every change, that no plot has two
+tallies that count.
+
+Only tested:
+- The sums of trees per acre, and the values of the means and standard errors, against a plain model
+  and against figures that were worked out separately.
+- Finding a stand's plots, reading requests, and writing the replies and the sheet.
+- That a good upload is accepted, and that the quotas hold.
+- That an acknowledged tally outlasts crashes, power loss and a bad disk, and that uploads which race
+  or are cut off count once.
+- Who may use each route, and that a revoked key stops working.
+- Stands that are at their limits, on the built server (test/largest.py).
