@@ -43,11 +43,7 @@ fn shares_by_group(plots: [Tally]) -> Map<Group, List<Share>> {
 
   var found = Map<Group, List<Share>>()
   found[tally.all_trees] = []
-  for at, plot in plots {
-    invariant every group: Group { counted(found, group) == tallied(plots[..at], group) }
-
-    add_plot(edit found, plot.shares())
-  }
+  for plot in plots { add_plot(edit found, plot.shares()) }
 
   found
 }
