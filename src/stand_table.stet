@@ -33,9 +33,7 @@ pub fn rows(plots: [Tally]) -> List<Row> {
   table_rows
 }
 
-spec fn tallied(plots: [Tally], group: Group) -> Int {
-  plots.sum(plot => plot.trees.count(tree => tally.is_in_group(tree, group)))
-}
+spec fn tallied(plots: [Tally], group: Group) -> Int { plots.sum(plot => plot.count_in(group)) }
 
 // Gives each group its shares on the plots where it has a tree.
 fn shares_by_group(plots: [Tally]) -> Map<Group, List<Share>> {

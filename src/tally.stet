@@ -43,6 +43,32 @@ pub fn trees_per_acre(factor: Factor, diameter: Diameter) -> F64 {
 
 spec fn circle_area(width: F64) -> F64 { pi * (width / 2.0) * (width / 2.0) }
 
+// On a plot, trees per acre times basal area per tree adds up to the factor times the count.
+pub proof fn basal_area_adds_up(factor: Factor, trees: [Tree]) {
+  require trees.size <= max_trees_per_plot
+
+  claim (summed_basal_area(factor, trees) - F64(factor) * F64(trees.size)).abs()
+    <= F64(factor) * F64(trees.size) * 1e-11
+
+  last = trees.last() else return
+  earlier = trees[..trees.size - 1]
+  basal_area_adds_up(factor, earlier)
+  part = trees_per_acre(factor, last.diameter) * circle_area(F64(last.diameter) / 12.0)
+  prove identical(summed_basal_area(factor, trees), summed_basal_area(factor, earlier) + part)
+  error_stays_small(summed_basal_area(factor, earlier), part, F64(factor), earlier.size)
+}
+
+proof fn error_stays_small(sum: F64, part: F64, factor: F64, count: Int) {
+  require 0 <= count < max_trees_per_plot, 0.009 <= factor <= 1001.0
+  require (sum - factor * F64(count)).abs() <= factor * F64(count) * 1e-11
+  require (part - factor).abs() <= factor * 1e-12
+  claim (sum + part - factor * F64(count + 1)).abs() <= factor * F64(count + 1) * 1e-11
+}
+
+spec fn summed_basal_area(factor: Factor, trees: [Tree]) -> F64 {
+  trees.sum(tree => trees_per_acre(factor, tree.diameter) * circle_area(F64(tree.diameter) / 12.0))
+}
+
 // The area of a trunk's cross-section, in square feet.
 fn basal_area(diameter: Diameter) -> F64 {
   inches = F64(diameter)
@@ -63,22 +89,40 @@ pub spec fn is_in_group(tree: Tree, group: Group) -> Bool {
 // What the trees of one group stand for on one plot. The basal area is exact.
 pub data Share { count: Int = 0, trees_per_acre: F64 = 0.0, basal_area_per_acre: SquareFeet = 0 }
 
+// What a group comes to on one plot. Each of these is zero if it has no tree there.
+pub spec fn Tally.count_in(self, group: Group) -> Int {
+  @trees.count(tree => is_in_group(tree, group))
+}
+
+pub spec fn Tally.trees_per_acre_in(self, group: Group) -> F64 { expanded(@factor, @trees, group) }
+
+spec fn expanded(factor: Factor, trees: [Tree], group: Group) -> F64 {
+  trees.filter(tree => is_in_group(tree, group)).sum(tree => trees_per_acre(factor, tree.diameter))
+}
+
 // Returns the share of each group that has a tree on this plot.
 pub fn Tally.shares(self) -> Map<Group, Share> {
   // Each tree is counted once in every group that it's in, and in no other.
+  claim every group: Group { (result.get(group)?.count else 0) == @count_in(group) }
+
+  // A group's trees per acre are the sum of what each of its trees stands for.
   claim every group: Group {
-    (result.get(group)?.count else 0) == @trees.count(tree => is_in_group(tree, group))
+    identical(result.get(group)?.trees_per_acre else 0.0, @trees_per_acre_in(group))
   }
 
-  claim every _, share in result {
-    share.basal_area_per_acre.units == @factor.units * share.count
-  }
+  claim every _, share in result { is_share_of(share, @factor) }
 
   var shares = Map<Group, Share>()
   for at, tree in @trees {
     invariant every group: Group {
       (shares.get(group)?.count else 0) == @trees[..at].count(each => is_in_group(each, group))
     }
+
+    invariant every group: Group {
+      identical(shares.get(group)?.trees_per_acre else 0.0, expanded(@factor, @trees[..at], group))
+    }
+
+    invariant every _, share in shares { is_share_of(share, @factor) }
 
     class = diameter_class(tree.diameter)
     add_tree(edit shares, Group { species: tree.species, class }, @factor, tree)
@@ -90,7 +134,18 @@ pub fn Tally.shares(self) -> Map<Group, Share> {
   shares
 }
 
+// A share has some trees, and its basal area is the factor times their count.
+pub spec fn is_share_of(share: Share, factor: Factor) -> Bool {
+  share.count > 0
+    and share.trees_per_acre > 0.0
+    and share.basal_area_per_acre.units == factor.units * share.count
+}
+
 fn add_tree(edit shares: Map<Group, Share>, group: Group, factor: Factor, tree: Tree) {
+  claim if every _, share in old shares { is_share_of(share, factor) } {
+    every _, share in shares { is_share_of(share, factor) }
+  }
+
   edit share = shares.get_or_insert(group, Share {})
   share.count += 1
   share.trees_per_acre += trees_per_acre(factor, tree.diameter)
