@@ -28,6 +28,11 @@ pub fn rows(plots: [Tally]) -> List<Row> {
     }
   }
 
+  // No group has two rows. The stand's total is always there, and no other row is without trees.
+  claim result.all_distinct(row => row.group)
+  claim any row in result { row.group == tally.all_trees }
+  claim every row in result { row.count > 0 or row.group == tally.all_trees }
+
   var table_rows = shares_by_group(plots).map((group, shares) => row(group, shares, plots.size))
   table_rows.sort_by(each => position(each.group))
   table_rows
@@ -38,6 +43,10 @@ spec fn tallied(plots: [Tally], group: Group) -> Int { plots.sum(plot => plot.co
 // Gives each group its shares on the plots where it has a tree.
 fn shares_by_group(plots: [Tally]) -> Map<Group, List<Share>> {
   claim every group: Group { counted(result, group) == tallied(plots, group) }
+  claim result.has(tally.all_trees)
+  claim every group: Group {
+    if result.has(group) { group == tally.all_trees or tallied(plots, group) > 0 }
+  }
 
   var found = Map<Group, List<Share>>()
   found[tally.all_trees] = []
@@ -49,6 +58,10 @@ fn shares_by_group(plots: [Tally]) -> Map<Group, List<Share>> {
 fn add_plot(edit found: Map<Group, List<Share>>, shares: Map<Group, Share>) {
   claim every group: Group {
     counted(found, group) == counted(old found, group) + (shares.get(group)?.count else 0)
+  }
+
+  claim every group: Group {
+    found.has(group) == ((old found).has(group) or shares.has(group))
   }
 
   for group, share in shares { found.get_or_insert(group, []).push(share) }
