@@ -1,14 +1,59 @@
 // The mean of a per-acre amount over a stand's plots, and how sure that mean is.
+part proofs/estimate
 
 // A number as it's reported.
 pub type Figure = Decimal(3)
 
 pub data Estimate { mean: Figure, standard_error: Figure? }
 
+// Whether `found` has the right figures for these amounts, which are one for each of a stand's
+// plots, zeros included.
+pub spec fn is_estimate_of(found: Estimate, amounts: [F64]) -> Bool {
+  is_rounded(found.mean, mean_of(amounts)) and match found.standard_error {
+    none => amounts.size == 1
+    some(figure) => amounts.size > 1 and is_rounded(figure, standard_error_of(amounts))
+  }
+}
+
+spec fn is_rounded(figure: Figure, value: F64) -> Bool {
+  Figure.from_float(value, :half_up) == figure
+}
+
+spec fn mean_of(amounts: [F64]) -> F64 { amounts.sum() / F64(amounts.size) }
+
+// The root of the sample variance over the number of plots.
+spec fn standard_error_of(amounts: [F64]) -> F64 {
+  n = F64(amounts.size)
+  (spread(without_zeros(amounts), amounts.size, mean_of(amounts)) / (n - 1.0) / n).sqrt()
+}
+
+// Every zero is as far from the mean as any other, so those are taken together.
+spec fn spread(not_zeros: [F64], plots: Int, mean: F64) -> F64 {
+  not_zeros.sum(amount => (amount - mean) * (amount - mean))
+    + F64(plots - not_zeros.size) * mean * mean
+}
+
+pub spec fn without_zeros(amounts: [F64]) -> [F64] {
+  amounts.filter(amount => not identical(amount, 0.0))
+}
+
 // `values` has the amounts of some of the plots. Each of the others is a zero.
 pub fn estimate(values: [F64], plots: Int) -> Estimate {
   require plots >= 1, values.size <= plots
   claim (result.standard_error is none) == (plots == 1)
+  claim every amounts: List<F64> {
+    if amounts.size == plots and identical(without_zeros(amounts), values) {
+      is_estimate_of(result, amounts)
+    }
+  } by {
+    zeros_add_nothing(amounts)
+    prove identical(mean_of(amounts), values.sum() / F64(plots))
+    prove is_rounded(result.mean, mean_of(amounts))
+    prove identical(
+      standard_error_of(amounts),
+      (spread(values, plots, values.sum() / F64(plots)) / (F64(plots) - 1.0) / F64(plots)).sqrt(),
+    )
+  }
 
   n = F64(plots)
   mean = values.sum() / n
@@ -19,10 +64,13 @@ pub fn estimate(values: [F64], plots: Int) -> Estimate {
   // Squaring the deviations, and not the values, keeps rounding from making the variance negative.
   zeros = F64(plots - values.size)
   squared_deviations = values.sum(value => (value - mean) * (value - mean)) + zeros * mean * mean
+  prove identical(squared_deviations, spread(values, plots, mean))
   variance = squared_deviations / (n - 1.0)
   Estimate { mean: rounded(mean), standard_error: rounded((variance / n).sqrt()) }
 }
 
 fn rounded(value: F64) -> Figure {
+  claim is_rounded(result, value)
+
   Figure.from_float(value, :half_up) else panic("a plot has under a trillion trees per acre")
 }

@@ -12,3 +12,11 @@ test "one plot has no standard error, but plots that agree have one of zero" {
   expect estimate([25.4648], 1) == Estimate { mean: 25.465, standard_error: none }
   expect estimate([0.1, 0.1, 0.1], 3) == Estimate { mean: 0.1, standard_error: 0 }
 }
+
+// The claims take the library's rounding on trust.
+test "a figure is the nearest thousandth, and a tie goes up" (thousandths: u32) {
+  (lower, upper) = (Figure.units(Int(thousandths)), Figure.units(Int(thousandths) + 1))
+  for (ten_thousandths, nearest) in [(0, lower), (4, lower), (5, upper), (9, upper)] {
+    expect rounded(F64(Int(thousandths) * 10 + ten_thousandths) / 10_000.0) == nearest
+  }
+}

@@ -1,5 +1,7 @@
 // A stand table: trees and basal area per acre, by species and diameter class.
-import ./estimate { Estimate }
+part proofs/stand_table
+
+import ./estimate { Estimate, is_estimate_of, without_zeros }
 import ./tally { Group, Share, Tally }
 
 pub data Row {
@@ -33,6 +35,9 @@ pub fn rows(plots: [Tally]) -> List<Row> {
   claim any row in result { row.group == tally.all_trees }
   claim every row in result { row.count > 0 or row.group == tally.all_trees }
 
+  // A row's figures are over all of the stand's plots, with a zero for each that lacks its trees.
+  claim every row in result { has_right_figures(row, plots) }
+
   var table_rows = shares_by_group(plots).map((group, shares) => row(group, shares, plots.size))
   table_rows.sort_by(each => position(each.group))
   table_rows
@@ -40,9 +45,23 @@ pub fn rows(plots: [Tally]) -> List<Row> {
 
 spec fn tallied(plots: [Tally], group: Group) -> Int { plots.sum(plot => plot.count_in(group)) }
 
+pub spec fn has_right_figures(row: Row, plots: [Tally]) -> Bool {
+  is_estimate_of(row.trees_per_acre, trees_per_acre_by_plot(plots, row.group))
+    and is_estimate_of(row.basal_area_per_acre, basal_area_by_plot(plots, row.group))
+}
+
+spec fn trees_per_acre_by_plot(plots: [Tally], group: Group) -> [F64] {
+  plots.map(plot => plot.trees_per_acre_in(group))
+}
+
+spec fn basal_area_by_plot(plots: [Tally], group: Group) -> [F64] {
+  plots.map(plot => plot.basal_area_in(group))
+}
+
 // Gives each group its shares on the plots where it has a tree.
 fn shares_by_group(plots: [Tally]) -> Map<Group, List<Share>> {
   claim every group: Group { counted(result, group) == tallied(plots, group) }
+  claim every group: Group { are_shares_of(shares_in(result, group), plots, group) }
   claim result.has(tally.all_trees)
   claim every group: Group {
     if result.has(group) { group == tally.all_trees or tallied(plots, group) > 0 }
@@ -50,7 +69,18 @@ fn shares_by_group(plots: [Tally]) -> Map<Group, List<Share>> {
 
   var found = Map<Group, List<Share>>()
   found[tally.all_trees] = []
-  for plot in plots { add_plot(edit found, plot.shares()) }
+  for at, plot in plots {
+    invariant every group: Group { are_shares_of(shares_in(found, group), plots[..at], group) }
+
+    spec before = found
+    shares = plot.shares()
+    add_plot(edit found, shares)
+    prove every group: Group {
+      are_shares_of(shares_in(found, group), plots[..at + 1], group)
+    } by {
+      one_more_plot(shares_in(before, group), plots, at, group, shares.get(group))
+    }
+  }
 
   found
 }
@@ -64,6 +94,10 @@ fn add_plot(edit found: Map<Group, List<Share>>, shares: Map<Group, Share>) {
     found.has(group) == ((old found).has(group) or shares.has(group))
   }
 
+  claim every group: Group {
+    identical(shares_in(found, group), with_share(shares_in(old found, group), shares.get(group)))
+  }
+
   for group, share in shares { found.get_or_insert(group, []).push(share) }
 }
 
@@ -73,6 +107,12 @@ spec fn counted(found: Map<Group, List<Share>>, group: Group) -> Int {
 
 // A total has a standard error of its own, since those of its parts don't add up.
 fn row(group: Group, shares: [Share], plots: Int) -> Row {
+  claim every tallies: List<Tally> {
+    if tallies.size == plots and are_shares_of(shares, tallies, group) {
+      has_right_figures(result, tallies)
+    }
+  }
+
   Row {
     group,
     count: shares.sum(share => share.count),

@@ -1,0 +1,54 @@
+// Why a group's shares, which leave out the plots that lack its trees, give the figures for all.
+part of stand_table
+
+// Whether `shares` has the group's amounts on each of the plots where they aren't zero, in order.
+spec fn are_shares_of(shares: [Share], plots: [Tally], group: Group) -> Bool {
+  identical(
+    shares.map(share => share.trees_per_acre),
+    without_zeros(trees_per_acre_by_plot(plots, group)),
+  )
+    and identical(
+      shares.map(share => F64(share.basal_area_per_acre)),
+      without_zeros(basal_area_by_plot(plots, group)),
+    )
+}
+
+spec fn shares_in(found: Map<Group, List<Share>>, group: Group) -> [Share] {
+  if found.get(group) is some(shares) { shares } else { [] }
+}
+
+spec fn with_share(shares: [Share], share: Share?) -> [Share] {
+  if share is some(next) { shares + [next] } else { shares }
+}
+
+// `share` is the group's on the plot `at`, if it has a tree there.
+proof fn one_more_plot(shares: [Share], plots: [Tally], at: Int, group: Group, share: Share?) {
+  require 0 <= at < plots.size, are_shares_of(shares, plots[..at], group)
+  require (share?.count else 0) == plots[at].count_in(group)
+  require identical(share?.trees_per_acre else 0.0, plots[at].trees_per_acre_in(group))
+  require if share is some(next) { tally.is_share_of(next, plots[at].factor) }
+  claim are_shares_of(with_share(shares, share), plots[..at + 1], group)
+
+  prove identical(plots[..at + 1], plots[..at] + [plots[at]])
+  prove identical(
+    trees_per_acre_by_plot(plots[..at + 1], group),
+    trees_per_acre_by_plot(plots[..at], group) + [plots[at].trees_per_acre_in(group)],
+  )
+  prove identical(
+    basal_area_by_plot(plots[..at + 1], group),
+    basal_area_by_plot(plots[..at], group) + [plots[at].basal_area_in(group)],
+  )
+
+  if share is some(next) {
+    prove identical(F64(next.basal_area_per_acre), plots[at].basal_area_in(group))
+    prove F64(next.basal_area_per_acre) > 0.0
+  } else {
+    zero_hundredths(plots[at].factor.units * plots[at].count_in(group))
+    prove identical(plots[at].basal_area_in(group), 0.0)
+  }
+}
+
+proof fn zero_hundredths(units: Int) {
+  require units == 0
+  claim identical(F64(units) / 100.0, 0.0)
+}
