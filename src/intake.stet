@@ -4,13 +4,15 @@ import ./state { SavedUpload, State, Upload, UploadId }
 pub type Outcome = saved | resent | refused(Refusal)
 pub type Refusal = sequence_reused | plot_taken | stand_full | device_full
 
+pub type Quota = Int where 0 <= it <= 1 << 50  // The store counts no higher.
+
 // A stand's quotas keep its table small enough to work out in one request, and a device's keep one
 // faulty tablet from filling the server. A real stand has some hundreds of plots at most.
 pub data Quotas {
-  plots_per_stand: Size = 10_000,
-  trees_per_stand: Size = 100_000,
-  uploads_per_device: Size = 100_000,
-  trees_per_device: Size = 1_000_000,
+  plots_per_stand: Quota = 10_000,
+  trees_per_stand: Quota = 100_000,
+  uploads_per_device: Quota = 100_000,
+  trees_per_device: Quota = 1_000_000,
 }
 
 pub fn receive(
@@ -38,25 +40,80 @@ pub fn receive(
   claim if result is :saved { (old state).uploads.row(id) is none }
   claim state.uploads.differs_only_at((old state).uploads, id)
 
+  // It's saved as it was sent, and it counts.
+  claim if result is :saved {
+    state.uploads.row(id) is some(saved) and saved.received_at == now and not saved.is_withdrawn
+  }
+
+  // A new upload is saved unless there's a reason to refuse it, and a refusal gives the first one.
+  claim if (old state).uploads.row(id) is none {
+    result
+      == if is_plot_taken(old state, upload) {
+        :refused(:plot_taken)
+      } else if is_stand_full(old state, upload, quotas) {
+        :refused(:stand_full)
+      } else if is_device_full(old state, id.0, upload, quotas) {
+        :refused(:device_full)
+      } else {
+        :saved
+      }
+  }
+
   if state.uploads.get(id) is some(earlier) {
     return if earlier.upload == upload { :resent } else { :refused(:sequence_reused) }
   }
 
-  saved = SavedUpload { upload, received_at: now }
-  if state.uploads.has_conflict(id, saved) { return :refused(:plot_taken) }
+  if not plot_is_free(state, upload) { return :refused(:plot_taken) }
   if not stand_has_room(state, upload, quotas) { return :refused(:stand_full) }
   if not device_has_room(state, id.0, upload, quotas) { return :refused(:device_full) }
-  state.uploads.insert(id, saved)
+  state.uploads.insert(id, SavedUpload { upload, received_at: now })
   :saved
 }
 
+spec fn is_plot_taken(state: State, upload: Upload) -> Bool {
+  any id: UploadId {
+    state.uploads.row(id) is some(other)
+      and other.counts_in(upload.stand)
+      and other.upload.plot == upload.plot
+  }
+}
+
+spec fn is_stand_full(state: State, upload: Upload, quotas: Quotas) -> Bool {
+  plots = state.uploads.rows_with(it => it.stand_trees, upload.stand).size()
+  trees = state.uploads.sum_by(it => it.stand_trees, upload.stand)
+  plots + 1 > quotas.plots_per_stand or trees + upload.tally.trees.size > quotas.trees_per_stand
+}
+
+spec fn is_device_full(state: State, device: Text, upload: Upload, quotas: Quotas) -> Bool {
+  uploads = state.uploads.count_in(:under(device))
+  trees = state.uploads.sum_by(it => it.device_trees, device)
+  uploads + 1 > quotas.uploads_per_device
+    or trees + upload.tally.trees.size > quotas.trees_per_device
+}
+
+fn plot_is_free(state: State, upload: Upload) -> Bool {
+  claim result == not is_plot_taken(state, upload)
+
+  state.uploads.count_by(it => it.plot, (upload.stand, upload.plot)) == 0
+}
+
 fn stand_has_room(state: State, upload: Upload, quotas: Quotas) -> Bool {
-  plots = state.uploads.all_by(it => it.plot).under(upload.stand).count()
+  claim result == not is_stand_full(state, upload, quotas)
+
+  // The plots that fill a stand are just those that count in it.
+  claim every id: UploadId {
+    state.uploads.rows_with(it => it.stand_trees, upload.stand).has(id)
+      == (state.uploads.row(id) is some(saved) and saved.counts_in(upload.stand))
+  }
+
+  plots = state.uploads.count_by(it => it.stand_trees, upload.stand)
   trees = state.uploads.sum_by(it => it.stand_trees, upload.stand)
   plots < quotas.plots_per_stand and trees + upload.tally.trees.size <= quotas.trees_per_stand
 }
 
 fn device_has_room(state: State, device: Text, upload: Upload, quotas: Quotas) -> Bool {
+  claim result == not is_device_full(state, device, upload, quotas)
+
   uploads = state.uploads.count_under(device)
   trees = state.uploads.sum_by(it => it.device_trees, device)
   uploads < quotas.uploads_per_device and trees + upload.tally.trees.size <= quotas.trees_per_device

@@ -18,6 +18,10 @@ pub data Upload { stand: Text, plot: PlotNumber, tally: Tally }
 // can't bring it back.
 pub data SavedUpload { upload: Upload, received_at: Moment, is_withdrawn: Bool = false }
 
+pub spec fn SavedUpload.counts_in(self, stand: Str) -> Bool {
+  @upload.stand == stand and not @is_withdrawn
+}
+
 // A device's name and its sequence number.
 pub type UploadId = (Text, Sequence)
 
