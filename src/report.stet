@@ -2,10 +2,11 @@
 import csv
 import error
 import json { Json }
-import ./estimate { Figure }
+import ./estimate { Estimate, Figure }
 import ./names { Name }
 import ./stand_table { Row }
-import ./state { State }
+import ./state { State, UploadId }
+import ./tally { Group, Tally }
 
 // A species or a class that's none marks a total.
 pub data TableRow {
@@ -35,43 +36,139 @@ fn table_row(row: Row) -> TableRow {
   }
 }
 
-// The plots are read in the order of their numbers, so the order that they arrived in can't affect
-// the rounding.
+// A row as a reader of the table takes it.
+spec fn TableRow.as_read(self) -> Row {
+  Row {
+    group: Group { species: @species, class: @diameter_class },
+    count: @trees_counted,
+    trees_per_acre: Estimate { mean: @trees_per_acre, standard_error: @trees_per_acre_se },
+    basal_area_per_acre: Estimate {
+      mean: @basal_area_per_acre,
+      standard_error: @basal_area_per_acre_se,
+    },
+  }
+}
+
+// Returns the uploads that are a stand's plots. They're in the order of the plots' numbers, so the
+// order that they arrived in can't affect the rounding.
+fn uploads_of(state: State, stand: Str) -> List<UploadId> {
+  // They're all of that stand's that aren't withdrawn, and no others, each once.
+  claim every id: UploadId { result.has(id) == counts_in(state, id, stand) }
+  claim result.all_distinct(id => id)
+  claim every at in 1..result.size {
+    plot_number(state, result[at - 1]) <= plot_number(state, result[at])
+  }
+
+  var ids = state.uploads.all_with_key(it => it.stand_trees, stand).keys()
+  ids.sort_by_int(id => plot_of(state, id))
+  ids
+}
+
+fn plot_of(state: State, id: UploadId) -> Int {
+  state.uploads.read(id, saved => saved.upload.plot) else panic("an index has only saved rows")
+}
+
+spec fn plot_number(state: State, id: UploadId) -> Int { state.uploads.row(id)?.upload.plot else 0 }
+
+spec fn counts_in(state: State, id: UploadId, stand: Str) -> Bool {
+  state.uploads.row(id) is some(saved) and saved.counts_in(stand)
+}
+
+fn tallies_of(state: State, stand: Str) -> List<Tally> {
+  claim result.size == uploads_of(state, stand).size
+  claim every at, id in uploads_of(state, stand) {
+    state.uploads.row(id)?.upload.tally == result[at]
+  }
+
+  uploads_of(state, stand).map(id => {
+    saved = state.uploads.get(id) else panic("an index has only saved rows")
+    saved.upload.tally
+  })
+}
+
 pub fn table_of(state: State, stand: Name) -> Table {
+  spec canonical = stand.lower_ascii()
+  claim succeeds == any id: UploadId { counts_in(state, id, canonical) }
+  claim if succeeds {
+    result.stand == canonical
+      and result.plots == tallies_of(state, canonical).size
+      and result.rows.map(row => row.as_read()) == stand_table.rows(tallies_of(state, canonical))
+  }
+
   name = names.canonical(stand)
-  plots = state.uploads.all_by(it => it.plot).under(name).map(row => row.value().upload.tally)
+  plots = tallies_of(state, name)
   if plots.is_empty() { fail error.not_found("that stand has no plots") }
   Table { stand: name, plots: plots.size, rows: stand_table.rows(plots).map(table_row) }
 }
 
+pub fn json_of(found: Table) -> Text {
+  // A reader gets every figure, and a null for each that's missing.
+  claim json.try_decode<Table>(result) == found
+
+  json.encode(found)
+}
+
+const headings: List<Text> = [
+  "Species",
+  "Diameter class (in)",
+  "Plots in stand",
+  "Trees counted",
+  "Trees per acre",
+  "Trees per acre SE",
+  "Basal area (sq ft per acre)",
+  "Basal area SE",
+]
+
 // A sheet for people keeps a spreadsheet from running a species' name as a formula.
 pub fn sheet_of(found: Table) -> csv.Writer {
-  var sheet = csv.Writer.for_people(',', [:words])
-  sheet.write_row([
-    "Species",
-    "Diameter class (in)",
-    "Plots in stand",
-    "Trees counted",
-    "Trees per acre",
-    "Trees per acre SE",
-    "Basal area (sq ft per acre)",
-    "Basal area SE",
-  ])
-
-  for row in found.rows {
-    sheet.write_row([
-      row.species else "All species",
-      if row.diameter_class is some(class) { "{class}" } else { "All classes" },
-      "{found.plots}",
-      "{row.trees_counted}",
-      "{row.trees_per_acre}",
-      blank_if_none(row.trees_per_acre_se),
-      "{row.basal_area_per_acre}",
-      blank_if_none(row.basal_area_per_acre_se),
-    ])
+  // Under its headings, it has a line for each row, in order.
+  claim csv.Writer.write_row.calls.size == found.rows.size + 1
+  claim before csv.Writer.write_row(_, cells) {
+    line = csv.Writer.write_row.calls.size
+    if line == 0 {
+      cells == headings
+    } else {
+      line <= found.rows.size and is_line_for(cells, found.rows[line - 1], found.plots)
+    }
   }
 
+  var sheet = csv.Writer.for_people(',', [:words])
+  sheet.write_row(headings)
+  for row in found.rows { sheet.write_row(cells_of(row, found.plots)) }
+
   sheet
+}
+
+fn cells_of(row: TableRow, plots: Int) -> List<Text> {
+  claim is_line_for(result, row, plots)
+
+  [
+    row.species else "All species",
+    if row.diameter_class is some(class) { "{class}" } else { "All classes" },
+    "{plots}",
+    "{row.trees_counted}",
+    "{row.trees_per_acre}",
+    blank_if_none(row.trees_per_acre_se),
+    "{row.basal_area_per_acre}",
+    blank_if_none(row.basal_area_per_acre_se),
+  ]
+}
+
+spec fn is_line_for(cells: [Text], row: TableRow, plots: Int) -> Bool {
+  cells.size == 8
+    and cells[0] == (row.species else "All species")
+    and cells[1].to_int() == row.diameter_class
+    and cells[2].to_int() == plots
+    and cells[3].to_int() == row.trees_counted
+    and shows(cells[4], row.trees_per_acre)
+    and shows(cells[5], row.trees_per_acre_se)
+    and shows(cells[6], row.basal_area_per_acre)
+    and shows(cells[7], row.basal_area_per_acre_se)
+}
+
+// A cell reads back as its figure, and is blank if there's none.
+spec fn shows(cell: Str, figure: Figure?) -> Bool {
+  if figure is none { cell == "" } else { Figure.read(cell) == figure }
 }
 
 fn blank_if_none(figure: Figure?) -> Text {

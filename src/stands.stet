@@ -68,7 +68,7 @@ fn list_plots(_: Staff<Text>, request: Request, stand: Name, query: PageQuery) -
 
 // The JSON is written inside the read, where a long table doesn't hold up other requests.
 fn show_table(_: Staff<Text>, request: Request, stand: Name) -> Response {
-  database.read(request, state => http.json_of(200, report.table_of(state, stand)))
+  database.read(request, state => http.json(200, report.json_of(report.table_of(state, stand))))
 }
 
 fn download_table(_: Staff<Text>, request: Request, stand: Name) -> Response {

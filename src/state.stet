@@ -27,6 +27,7 @@ pub type UploadId = (Text, Sequence)
 
 pub data UploadIndexes {
   plot: store.Index<(Text, PlotNumber)>,
+  // Finds the plots that count in a stand, and adds up their trees.
   stand_trees: store.Index<Text>,
   device_trees: store.Index<Text>,
 }
