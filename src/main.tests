@@ -1,4 +1,5 @@
 // These tests run the real server on a simulated network, disk and clock.
+import json
 import tasks
 import server/access_test { Customer }
 import server/fakes
@@ -7,6 +8,7 @@ import server/scenarios {
   Reply, TestClient, anonymous, as_user, day, kill, move_clock, power_loss, start, stored_rows,
   wait,
 }
+import ./cruise_model { Device, Model, Number, Sent, ShownTable, Stand }
 
 with scenarios
 
@@ -302,6 +304,94 @@ test "the office pages through stands, and sees who sent each plot" {
     second = office.get("/stands/north/plots?limit=1&from={first.text_at("next")}")
     expect second.int_at("items.0.sequence") == 3 and second.json_at("next") == "null"
   })
+}
+
+// A number picks one of the uploads that were sent earlier, whether it was saved or refused.
+type Action = send(Sent) | resend(u8) | withdraw(u8) | replace_key(Device) | lose_power
+type Actions = List<Action> where it.size <= 16
+
+// Every run begins with some uploads, so that its actions have plots to meet.
+type FirstUploads = List<Sent> where 1 <= it.size <= 6
+
+test "any run of uploads, resends and withdrawals matches a plain model" (
+  first: FirstUploads,
+  actions: Actions,
+) {
+  set_time_limit(5m)
+  with_server(() => {
+    office = log_in()
+    var tablets = Device.all.map(device => add_tablet(office, device.path))
+    var model = Model {}, history = List<Sent>()
+    for action in first.map(sent => Action.send(sent)) + actions {
+      match action {
+        :send(sent) => {
+          history.push(sent)
+          expect outcome_of(tablets, sent, in_other_case: false) == model.upload(sent)
+        }
+        :resend(pick) => {
+          sent = history[Int(pick) % history.size]
+          expect outcome_of(tablets, sent, in_other_case: true) == model.upload(sent)
+        }
+        :withdraw(pick) => {
+          sent = history[Int(pick) % history.size]
+          reply = office.delete("/devices/{sent.device.path}/uploads/{sent.sequence.value}")
+          expect reply.status() == model.withdraw(sent.device, sent.sequence)
+        }
+        :replace_key(device) => {
+          expect office.delete("/devices/{device.path}/key").status() == 204
+          expect tablets[Int(device)].get("/uploads/progress").status() == 401
+          tablets[Int(device)] = add_tablet(office, device.path)
+        }
+        :lose_power => {
+          power_loss()
+          start([])
+        }
+      }
+
+      for stand in Stand.all { expect_stand(office, stand, model.plots(stand)) }
+    }
+
+    for device in Device.all {
+      highest = tablets[Int(device)].get("/uploads/progress").json_at("highest_sequence")
+      expect highest.to_int() == model.highest_sequence(device)
+    }
+
+    listed = office.get("/stands")
+    stands = Stand.all.filter(stand => not model.plots(stand).is_empty())
+    expect listed.int_at("items.size") == stands.size
+    for i, stand in stands {
+      expect listed.text_at("items.{i}.stand") == stand.path
+      expect listed.int_at("items.{i}.plots") == model.plots(stand).size
+    }
+  })
+}
+
+fn outcome_of(tablets: [TestClient], sent: Sent, in_other_case: Bool) -> (Int, Text?) {
+  reply = tablets[Int(sent.device)].post("/uploads", sent.body(in_other_case))
+  (reply.status(), if reply.status() >= 400 { reply.text_at("error") } else { none })
+}
+
+// Expects a stand's list of plots, its table and its sheet to show just these plots.
+fn expect_stand(office: TestClient, stand: Stand, plots: [Sent]) {
+  listed = office.get("/stands/{stand.path}/plots")
+  expect listed.int_at("items.size") == plots.size
+  for i, sent in plots {
+    expect listed.int_at("items.{i}.plot") == sent.plot.value
+    expect listed.text_at("items.{i}.device") == sent.device.path
+    expect listed.int_at("items.{i}.sequence") == sent.sequence.value
+  }
+
+  as_json = office.get("/stands/{stand.path}/table")
+  as_sheet = office.get("/stands/{stand.path}/table.csv")
+  if plots.is_empty() {
+    expect as_json.status() == 404 and as_sheet.status() == 404
+    return
+  }
+
+  shown = json.decode_strict<ShownTable>(as_json.body)
+  expect shown.stand == stand.path and shown.plots == plots.size
+  cruise_model.expect_rows(shown.rows, plots)
+  expect sheet_lines(as_sheet)[1..] == shown.sheet_lines()
 }
 
 // An upload as it goes over the wire.
