@@ -12,10 +12,8 @@ import server/saved_state
 import ./accounts
 import ./devices
 import ./stands
-import ./state { database }
+import ./state { database, office_role }
 import ./uploads
-
-const office_role = 1
 
 fn add_routes(edit router: http.Router<Text>) {
   accounts.add_routes(edit router)

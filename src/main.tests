@@ -8,13 +8,16 @@ import server/scenarios {
   Reply, TestClient, anonymous, as_user, day, kill, move_clock, power_loss, start, stored_rows,
   wait,
 }
-import ./cruise_model { Device, Model, Number, Sent, ShownTable, Stand }
+import server/verbs { Verbs }
+import ./cruise_model { Device, Model, Sent, ShownTable, Stand }
+import ./state { PlotNumber, SavedUpload, Upload }
+import ./tally { Tally }
 
 with scenarios
 
-fn with_server(scene: fn()) {
-  scenarios.run(main, settings: ["OFFICE_NAME=office", "OFFICE_PASSWORD=tall timber sale"], scene)
-}
+const office_settings: [Str] = ["OFFICE_NAME=office", "OFFICE_PASSWORD=tall timber sale"]
+
+fn with_server(scene: fn()) { scenarios.run(main, settings: office_settings, scene) }
 
 fn log_in() -> TestClient {
   as_user("office")
@@ -489,6 +492,66 @@ test "only a tablet can upload, and it can't use the office's routes" {
       expect anonymous().call(method, path, "").status() == 401
       expect tablet.call(method, path, "").status() == 401
     }
+  })
+}
+
+// The server with a route that someone might add, which saves whatever any caller asks it to.
+fn serve_carelessly() {
+  with saved_state.Store = database.open() {
+    members.add_admin_from_env("OFFICE_NAME", "OFFICE_PASSWORD", database, role: office_role)
+    http_config = http.Config { staff_role: office_role }
+    http.serve("127.0.0.1", 8090, http_config, sign_in, http.coded_errors, router => {
+      add_routes(edit router)
+      router.with(http.Options { caller_kinds: ["_", "team_key"] }, group => {
+        group.write("PUT /careless/:device/:plot/:status", save_carelessly)
+      })
+    }, store: database.upkeep())
+  }
+}
+
+fn careless_main() -> u8 {
+  serve_carelessly() catch _ { return 1 }
+  0
+}
+
+fn save_carelessly(
+  caller: http.SignedIn<Text>,
+  request: http.Request,
+  device: Str,
+  plot: PlotNumber,
+  status: Str,
+) -> http.Response {
+  upload = Upload { stand: "north", plot, tally: Tally { factor: 20, trees: [] } }
+  saved = SavedUpload { upload, received_at: Moment.epoch(), is_withdrawn: status == "withdrawn" }
+  database.write(request, caller, (state, tx) => {
+    tx.skip_proof()
+    state.uploads.put((device, plot), saved)
+    http.empty(204)
+  })
+}
+
+test "even a careless route saves an upload only for its own device, and can't let it withdraw" {
+  scenarios.run(careless_main, settings: office_settings, () => {
+    office = log_in()
+    (one, ten) = (add_tablet(office, "t1"), add_tablet(office, "t10"))
+    expect one.put("/careless/t1/1/counts", "").status() == 204
+    saved = stored_rows("uploads")
+
+    for (client, path) in [
+      (ten, "/careless/t1/2/counts"),
+      (one, "/careless/t10/2/counts"),
+      (one, "/careless/nobody/2/counts"),
+      (office, "/careless/t1/2/counts"),
+      (one, "/careless/t1/2/withdrawn"),
+      (one, "/careless/t1/1/withdrawn"),
+      (ten, "/careless/t1/1/withdrawn"),
+    ] {
+      expect client.put(path, "").status() == 500
+    }
+
+    expect stored_rows("uploads") == saved
+    expect office.put("/careless/t1/1/withdrawn", "").status() == 204
+    expect one.put("/careless/t1/1/counts", "").status() == 500
   })
 }
 

@@ -1,5 +1,6 @@
 // The stored data, and the rules that it follows. Rows are kept in memory, and each change is
 // synced to a log on disk before its response is sent.
+import server/api_keys
 import server/saved_state { Tx }
 import server/store
 import ./tally { Tally }
@@ -53,6 +54,17 @@ pub fn State.highest_sequence(self, device: Text) -> Sequence? {
   @uploads.all().under(device).reversed().limit(1).keys().first()?.1
 }
 
+// The role of the office's account. A device's key has none.
+pub const office_role = 1
+
+pub fn is_by_office(tx: Tx) -> Bool { tx.role >= office_role }
+
+// Whether the change is being made with this device's key, which is still live.
+pub fn is_by_device(tx: Tx, device: Str) -> Bool {
+  keys = api_keys.list(tx.members, :team(device))
+  keys.any(key => not key.revoked and tx.caller_id == "key:{key.id}")
+}
+
 pub const database = saved_state.Database<State>.new()
 
 pub State is saved_state.Stored {
@@ -68,7 +80,19 @@ pub State is saved_state.Stored {
       new_row == SavedUpload { ..was, is_withdrawn: true }
     })
 
+    saved_by_device = uploads.all_changes(before.uploads, ((device, _), old_row, _) => {
+      old_row is not none or is_by_device(tx, device)
+    })
+
+    withdrawn_by_office = uploads.all_changes(before.uploads, (_, _, new_row) => {
+      new_row?.is_withdrawn != true or is_by_office(tx)
+    })
+
     kept_uploads = tx.keeps_rule("a saved upload can only be withdrawn", uploads_are_fixed)
     proved require kept_uploads
+    kept_device = tx.keeps_rule("an upload is saved only with its device's key", saved_by_device)
+    proved require kept_device
+    kept_office = tx.keeps_rule("only the office withdraws an upload", withdrawn_by_office)
+    proved require kept_office
   }
 }

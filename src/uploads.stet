@@ -8,7 +8,7 @@ import server/rules
 import server/verbs { Verbs }
 import ./intake { Refusal }
 import ./names { Name }
-import ./state { database, PlotNumber, Sequence, Upload }
+import ./state { database, is_by_device, is_by_office, PlotNumber, Sequence, Upload }
 import ./tally { Diameter, Factor, Tally, Tree, max_trees_per_plot }
 
 pub fn add_routes(edit router: http.Router<Text>) {
@@ -60,6 +60,11 @@ fn upload(caller: SignedIn<Text>, request: Request, sent: SentUpload) -> Respons
   author = rules.caller(caller).ignore_idempotency_key()
   database.write(request, author, (state, tx) => {
     device = api_keys.team_of(tx.members, caller) else fail error.forbidden()
+
+    // This and `is_by_office` below repeat the route's own check, which a proof of State.rules
+    // can't see.
+    if not is_by_device(tx, device) { fail error.forbidden() }
+
     receipt = Receipt { device, sequence: sent.sequence }
     match intake.receive(edit state, (device, sent.sequence), new_upload, tx.now) {
       :saved => http.json_of(201, receipt)
@@ -94,7 +99,8 @@ fn show_progress(caller: SignedIn<Text>) -> Progress {
 // This names the upload and not its plot, so that a repeat can't withdraw the correction too.
 fn withdraw(caller: Staff<Text>, request: Request, device: Name, sequence: Sequence) -> Response {
   id = (names.canonical(device), sequence)
-  database.write(request, caller, (state, _) => {
+  database.write(request, caller, (state, tx) => {
+    if not is_by_office(tx) { fail error.forbidden() }
     was_found = state.uploads.update(id, saved => { saved.is_withdrawn = true })
     if not was_found { fail error.not_found("there's no such upload") }
     http.empty(204)
