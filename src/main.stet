@@ -16,11 +16,25 @@ import ./state { database, office_role }
 import ./uploads
 
 fn add_routes(edit router: http.Router<Text>) {
+  // Every route is for the office alone, unless it's one of these.
+  claim before http.Router.adds(_, route, _) {
+    route.entry is :staff or is_not_just_for_office(route.text)
+  }
+
   accounts.add_routes(edit router)
   devices.add_routes(edit router)
   uploads.add_routes(edit router)
   stands.add_routes(edit router)
   router.health("/healthz", () => true)
+}
+
+spec fn is_not_just_for_office(route: Str) -> Bool {
+  route == "POST /uploads"
+    or route == "GET /uploads/progress"
+    or route == "POST /login"
+    or route == "POST /logout"
+    or route == "PUT /password"
+    or route == "GET /healthz"
 }
 
 fn sign_in(request: http.SignInRequest) -> auth.SignIn<Text> {
