@@ -8,6 +8,7 @@ import server/scenarios {
   Reply, TestClient, anonymous, as_user, day, kill, move_clock, power_loss, start, stored_rows,
   wait,
 }
+import server/two_worlds
 import server/verbs { Verbs }
 import ./cruise_model { Device, Model, Sent, ShownTable, Stand }
 import ./state { PlotNumber, SavedUpload, Upload }
@@ -492,6 +493,62 @@ test "only a tablet can upload, and it can't use the office's routes" {
       expect anonymous().call(method, path, "").status() == 401
       expect tablet.call(method, path, "").status() == 401
     }
+  })
+}
+
+// Only the office sees the results. Each of these scenes is played twice, with a difference in what
+// the tablet t10 has sent, and the tablet t1 has to get the same replies in both.
+test "a tablet can't tell whether another has uploaded, unless it tries the same plot" {
+  two_worlds.run(
+    with_server,
+    worlds => {
+      office = log_in()
+      (one, ten) = (add_tablet(office, "t1"), add_tablet(office, "t10"))
+      _ = one.post("/uploads", upload_body(1, plot: 1))
+      _ = worlds.secretly(
+        owner: office,
+        outsiders: [one, anonymous()],
+        () => ten.post("/uploads", upload_body(7, plot: 7)),
+      )
+
+      expect one.post("/uploads", upload_body(7, plot: 2)).status() == 201
+      expect one.post("/uploads", upload_body(7, plot: 7)).text_at("error") == "sequence_reused"
+      expect one.post("/uploads", upload_body(1, plot: 1)).status() == 200
+      expect one.post("/uploads", upload_body(2, plot: 7, stand: "south")).status() == 201
+    },
+    except: ["POST /uploads"],
+  )
+}
+
+test "a tablet whose plot is taken can't tell by whom, or what they counted" {
+  two_worlds.run(with_server, worlds => {
+    office = log_in()
+    (one, two, ten) =
+      (add_tablet(office, "t1"), add_tablet(office, "t2"), add_tablet(office, "t10"))
+    two_hemlocks = `[{"species":"WH","diameter":30},{"species":"WH","diameter":8}]`
+    _ = worlds.secretly_either(
+      owner: office,
+      outsiders: [one, anonymous()],
+      () => ten.post("/uploads", upload_body(7, plot: 1)),
+      () => two.post("/uploads", upload_body(3, plot: 1, two_hemlocks).replace(":20", ":40")),
+    )
+
+    // Even an exact guess of the other's upload is only told that the plot is taken.
+    expect one.post("/uploads", upload_body(7, plot: 1)).text_at("error") == "plot_taken"
+    expect one.post("/uploads", upload_body(3, plot: 2)).status() == 201
+  })
+}
+
+test "a tablet can't tell that a plot once had a tally that was withdrawn" {
+  two_worlds.run(with_server, worlds => {
+    office = log_in()
+    (one, ten) = (add_tablet(office, "t1"), add_tablet(office, "t10"))
+    _ = worlds.secretly(owner: office, outsiders: [one, anonymous()], () => {
+      _ = ten.post("/uploads", upload_body(7, plot: 1))
+      office.delete("/devices/t10/uploads/7")
+    })
+
+    expect one.post("/uploads", upload_body(7, plot: 1)).status() == 201
   })
 }
 
