@@ -11,6 +11,7 @@ import server/members
 import server/saved_state
 import ./accounts
 import ./devices
+import ./privacy
 import ./stands
 import ./state { database, office_role }
 import ./uploads

@@ -51,6 +51,14 @@ pub type State {
 pub State is store.Tables
 
 pub fn State.highest_sequence(self, device: Text) -> Sequence? {
+  // It depends on that device's uploads alone.
+  claim if result is some(highest) { @uploads.row((device, highest)) is not none }
+  claim every sequence: Sequence {
+    if @uploads.row((device, sequence)) is not none {
+      result is some(highest) and sequence <= highest
+    }
+  }
+
   @uploads.all().under(device).reversed().limit(1).keys().first()?.1
 }
 

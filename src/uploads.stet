@@ -8,7 +8,9 @@ import server/rules
 import server/verbs { Verbs }
 import ./intake { Refusal }
 import ./names { Name }
-import ./state { database, is_by_device, is_by_office, PlotNumber, Sequence, Upload }
+import ./state {
+  database, is_by_device, is_by_office, PlotNumber, Sequence, State, Upload, UploadId,
+}
 import ./tally { Diameter, Factor, Tally, Tree, max_trees_per_plot }
 
 pub fn add_routes(edit router: http.Router<Text>) {
@@ -65,13 +67,28 @@ fn upload(caller: SignedIn<Text>, request: Request, sent: SentUpload) -> Respons
     // can't see.
     if not is_by_device(tx, device) { fail error.forbidden() }
 
-    receipt = Receipt { device, sequence: sent.sequence }
-    match intake.receive(edit state, (device, sent.sequence), new_upload, tx.now) {
-      :saved => http.json_of(201, receipt)
-      :resent => http.json_of(200, receipt)
-      :refused(reason) => fail refusal_error(reason)
-    }
+    take_upload(edit state, (device, sent.sequence), new_upload, tx.now)
   })
+}
+
+// privacy.stet proves what this reply may depend on, so add nothing to it in the handler.
+pub fn take_upload(edit state: State, id: UploadId, new_upload: Upload, now: Moment) -> Response {
+  // A tablet is told that its upload is saved only if it is.
+  claim if succeeds { state.uploads.row(id)?.upload == new_upload }
+  claim if succeeds {
+    result.status == if (old state).uploads.row(id) is none { 201 } else { 200 }
+  }
+
+  response_for(intake.receive(edit state, id, new_upload, now), id)
+}
+
+fn response_for(outcome: intake.Outcome, id: UploadId) -> Response {
+  receipt = Receipt { device: id.0, sequence: id.1 }
+  match outcome {
+    :saved => http.json_of(201, receipt)
+    :resent => http.json_of(200, receipt)
+    :refused(reason) => fail refusal_error(reason)
+  }
 }
 
 fn refusal_error(reason: Refusal) -> error.Error {
