@@ -1,4 +1,5 @@
 // These tests run the real server on a simulated network, disk and clock.
+import csv
 import json
 import tasks
 import server/access_test { Customer }
@@ -231,6 +232,23 @@ test "a single plot's sheet has blank standard errors, and a species can't be a 
     _ = add_tablet(office, "t1").post("/uploads", upload_body(1, plot: 1).replace("DF", "=A1"))
     lines = sheet_lines(office.get("/stands/north/table.csv"))
     expect lines[1] == "'=A1,12,1,1,25.465,,20.000,"
+  })
+}
+
+// The proofs stop at the cells that the sheet's writer is given.
+test "an awkward species and the largest figures read back from the sheet as from the JSON" {
+  with_server(() => {
+    office = log_in()
+    tablet = add_tablet(office, "t1")
+    trees = `[{"species":"FIR, \"RED\"\nTOP","diameter":0.01}]`
+    _ = tablet.post("/uploads", upload_body(1, plot: 1, trees).replace(":20", ":1000"))
+    _ = tablet.post("/uploads", upload_body(2, plot: 2, "[]"))
+
+    as_json = office.get("/stands/north/table")
+    cells = csv.rows(office.get("/stands/north/table.csv").body, ',')[1]
+    expect cells[0] == "FIR, \"RED\"\nTOP" and as_json.text_at("rows.0.species") == cells[0]
+    expect cells[1..].join(" ") == "0 2 1 916732472.209 916732472.209 500.000 500.000"
+    expect as_json.contains(`"trees_per_acre":916732472.209,"trees_per_acre_se":916732472.209,`)
   })
 }
 
