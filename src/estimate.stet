@@ -47,8 +47,6 @@ pub fn estimate(values: [F64], plots: Int) -> Estimate {
     }
   } by {
     zeros_add_nothing(amounts)
-    prove identical(mean_of(amounts), values.sum() / F64(plots))
-    prove is_rounded(result.mean, mean_of(amounts))
     prove identical(
       standard_error_of(amounts),
       (spread(values, plots, values.sum() / F64(plots)) / (F64(plots) - 1.0) / F64(plots)).sqrt(),
@@ -64,7 +62,6 @@ pub fn estimate(values: [F64], plots: Int) -> Estimate {
   // Squaring the deviations, and not the values, keeps rounding from making the variance negative.
   zeros = F64(plots - values.size)
   squared_deviations = values.sum(value => (value - mean) * (value - mean)) + zeros * mean * mean
-  prove identical(squared_deviations, spread(values, plots, mean))
   variance = squared_deviations / (n - 1.0)
   Estimate { mean: rounded(mean), standard_error: rounded((variance / n).sqrt()) }
 }

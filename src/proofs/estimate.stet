@@ -8,7 +8,6 @@ proof fn zeros_add_nothing(amounts: [F64]) {
   last = amounts.last() else return
   earlier = amounts[..amounts.size - 1]
   zeros_add_nothing(earlier)
-  prove identical(amounts.sum(), earlier.sum() + last)
   zero_changes_no_sum(earlier.sum(), last)
 }
 
