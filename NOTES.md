@@ -21,6 +21,11 @@
 5. No plot is counted twice, and a plot with no trees of some kind counts as a zero for that kind.
 6. A tally that the server has acknowledged is never lost or altered.
 7. Only a tablet with a live key can upload, and only as itself. Only the office sees the results.
+8. Only the office can withdraw a tally, and nobody can undo that.
+9. A tablet's replies tell it nothing of other tablets' tallies, beyond that a plot is taken or a
+   stand is full.
+10. A stand's JSON and its sheet show the same figures and the same blanks, from just that stand's
+    plots that aren't withdrawn.
 
 ## Other rules
 - There's one office, and its account can use every office route. Starting the server with another
@@ -31,7 +36,9 @@
 - A resend is recognized for good, even once its upload is withdrawn. It has to list the same trees
   in the same order.
 - An upload that's refused doesn't use up its sequence number, so it may be saved if it's sent later.
-- A withdrawal can't be undone, but the tally can be uploaded again under a new sequence number.
+- An upload with several reasons to be refused gets the first of `sequence_reused`, `plot_taken`,
+  `stand_full` and `device_full`.
+- A withdrawn tally can be uploaded again under a new sequence number.
 - A stand exists while it has a plot that isn't withdrawn. Nobody creates it first.
 - A stand's or a device's name is 1 to 64 ASCII letters, digits, hyphens or underscores. Its case is
   ignored, and it's shown in lower case.

@@ -63,26 +63,56 @@ items. `GET /healthz` is open to anyone. NOTES.md has the limits and the smaller
 
 ## What's proved, and what isn't
 
-Proved, for every input:
+The proofs hold for every input, in calls that return. They take the store, and the other libraries,
+at their word.
+
+Proved of the figures:
 - Every diameter falls into exactly one two-inch class, and one on a boundary goes to the upper.
 - The trees per acre that one counted tree stands for, times its basal area, is the factor, to one
-  part in a trillion. On a plot, basal area per acre is exactly the factor times the count.
-- Each row of a table counts just the trees of its species and class on the plots that it's given,
-  and every tree has its row.
+  part in a trillion. Over a plot, that adds up to the factor times the count, to ten parts in a
+  trillion.
+- On a plot, a row's trees per acre are the sum of its trees', and its basal area per acre is exactly
+  the factor times their count.
+- A table has one row for each species and class that has a tree, and one for each of their totals.
+  Each counts just its own trees. Only the stand's total, which is always there, can have none.
+- A row's means and standard errors are over all of the stand's plots, with a zero for each plot that
+  lacks its trees. They're the usual formulas as worked out in floating point, and then rounded by
+  the library. How near that comes to the exact value is only tested.
 - A table of one plot has no standard errors, and a table of more has them all.
+- A stand's table is made of just that stand's uploads that aren't withdrawn, each once, in the order
+  of their plots. It's refused only if there are none.
+- The table's JSON reads back as the table. The sheet's writer is given a line for each row, whose
+  cells read back as the same figures, and are blank where a standard error is missing.
+
+Proved of uploads:
 - Receiving an upload whose device and sequence number are already saved changes nothing. An upload
   is only reported as saved or resent if it's in the data, and one that's refused leaves no trace.
-- No route removes or alters a saved upload, except to mark it as withdrawn.
+- A new upload is saved, and not as withdrawn, just when its plot is free and its stand and its
+  device are within their quotas. The store's totals of trees, which two of those quotas use, are
+  only tested.
+- No route removes or alters a saved upload, except to mark it as withdrawn, and none undoes that.
+- No route saves an upload unless its caller's key is among that device's live keys, or withdraws
+  one unless its caller has the office's role. Identifying the caller is only tested.
+- Every route asks for the office's role, except the tablets' two, `/login`, `/logout`, `/password`
+  and `/healthz`.
+- The reply to an upload depends on what's saved only through its outcome: saved, resent, or which
+  of the four refusals. A tablet's highest sequence number is the highest of its own. These two
+  proofs stop short of the handlers, and say nothing of how long a reply takes.
 
 Checked at run time: the ranges of what's uploaded, and, on every change, that no plot has two
-tallies that count.
+tallies that count. The proved rules about what a route may save are checked on every change too.
 
 Only tested:
-- The sums of trees per acre, and the values of the means and standard errors, against a plain model
-  and against figures that were worked out separately.
-- Finding a stand's plots, reading requests, and writing the replies and the sheet.
-- That a good upload is accepted, and that the quotas hold.
+- That the figures are within rounding of a plain model's and of some that were worked out
+  separately, and the order of the rows.
+- Reading requests, folding the case of names and species, and that each route sends what the proved
+  code made. Drawn runs of uploads, resends, withdrawals, new keys and power failures are compared
+  with a model through the routes, including the lists of stands and plots.
+- The JSON's names and nulls, and the sheet's headings and quoting.
+- That a tablet gets the same replies from the whole server, whatever another has sent or had
+  withdrawn, unless it tries a plot that's taken. That isn't tried on a stand that's full.
 - That an acknowledged tally outlasts crashes, power loss and a bad disk, and that uploads which race
   or are cut off count once.
-- Who may use each route, and that a revoked key stops working.
-- Stands that are at their limits, on the built server (test/largest.py).
+- That logins and keys let in the right callers, and that a revoked key stops working.
+- Stands that are at their limits, on the built server (test/largest.py). A device's quotas are
+  tried only with small limits.

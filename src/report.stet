@@ -102,7 +102,7 @@ pub fn table_of(state: State, stand: Name) -> Table {
 }
 
 pub fn json_of(found: Table) -> Text {
-  // A reader gets every figure, and a null for each that's missing.
+  // A reader gets every figure, and finds the same ones missing.
   claim json.try_decode<Table>(result) == found
 
   json.encode(found)
