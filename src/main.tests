@@ -136,6 +136,7 @@ test "an upload that's out of range is refused whole" {
       good.replace(":20", ":0"),
       good.replace(":20", ":1000.01"),
       good.replace("DF", " "),
+      good.replace("DF", "\u{200b}"),
       good.replace("DF", "x".repeat(61)),
       upload_body(-1, plot: 1),
       upload_body(1, plot: -1),
@@ -249,6 +250,27 @@ test "an awkward species and the largest figures read back from the sheet as fro
     expect cells[0] == "FIR, \"RED\"\nTOP" and as_json.text_at("rows.0.species") == cells[0]
     expect cells[1..].join(" ") == "0 2 1 916732472.209 916732472.209 500.000 500.000"
     expect as_json.contains(`"trees_per_acre":916732472.209,"trees_per_acre_se":916732472.209,`)
+  })
+}
+
+// A species list that's loaded from a file can begin with a byte-order mark, and a name that's
+// pasted from a web page can hold a no-break space.
+test "species that read the same share their rows" {
+  with_server(() => {
+    office = log_in()
+    tablet = add_tablet(office, "t1")
+    for plot, species in ["red oak", "\u{feff}red oak", "red\u{a0}oak", "red  oak\u{200b}"] {
+      body = upload_body(plot, plot).replace("DF", species)
+      expect tablet.post("/uploads", body).status() == 201
+      expect tablet.post("/uploads", body).status() == 200
+    }
+
+    expect sheet_lines(office.get("/stands/north/table.csv"))[1..] == [
+      "RED OAK,12,4,4,25.465,0.000,20.000,0.000",
+      "RED OAK,All classes,4,4,25.465,0.000,20.000,0.000",
+      "All species,12,4,4,25.465,0.000,20.000,0.000",
+      "All species,All classes,4,4,25.465,0.000,20.000,0.000",
+    ]
   })
 }
 
