@@ -12,6 +12,7 @@ import server/scenarios {
 import server/two_worlds
 import server/verbs { Verbs }
 import ./cruise_model { Device, Model, Sent, ShownTable, Stand }
+import ./spellings { Kind, Spelling }
 import ./state { PlotNumber, SavedUpload, Upload }
 import ./tally { Tally }
 
@@ -271,6 +272,48 @@ test "species that read the same share their rows" {
       "All species,12,4,4,25.465,0.000,20.000,0.000",
       "All species,All classes,4,4,25.465,0.000,20.000,0.000",
     ]
+  })
+}
+
+fn trees_of(species: [Text]) -> Text {
+  "[" + species.map(name => "\{\"species\":{json.quote(name)},\"diameter\":12}").join(",") + "]"
+}
+
+// Returns each species in the table of the stand "north", and how many trees it has.
+fn species_totals(office: TestClient) -> List<(Text, Int)> {
+  shown = json.decode_strict<ShownTable>(office.get("/stands/north/table").body)
+  totals = shown.rows.filter(row => row.diameter_class is none)
+  totals.filter_map(row => (try row.species, row.trees_counted))
+}
+
+type Spellings = List<Spelling> where it.size <= 40
+
+test "however its species are written, a table has each under one name" (trees: Spellings) {
+  with_server(() => {
+    office = log_in()
+    body = upload_body(1, plot: 1, trees_of(trees.map(tree => tree.text())))
+    expect add_tablet(office, "t1").post("/uploads", body).status() == 201
+
+    totals = Kind.all.map(kind => (Text(kind.shown), trees.count(tree => tree.kind == kind)))
+    expect species_totals(office) == totals.filter(((_, count)) => count > 0)
+  })
+}
+
+test "no space or unseen character in Unicode makes a new species" {
+  run_as_written()
+  with_server(() => {
+    office = log_in()
+    tablet = add_tablet(office, "t1")
+    names = spellings.space_chars.map(c => "{c}red{c}{c}oak{c}")
+      + spellings.unseen_chars.map(c => "{c}r{c}ed {c} oak{c}")
+
+    var plot = 0
+    for some_names in names.chunks(500) {
+      plot += 1
+      expect tablet.post("/uploads", upload_body(plot, plot, trees_of(some_names))).status() == 201
+    }
+
+    expect species_totals(office) == [("RED OAK", names.size)]
   })
 }
 
