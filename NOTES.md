@@ -42,8 +42,9 @@
 - A stand exists while it has a plot that isn't withdrawn. Nobody creates it first.
 - A stand's or a device's name is 1 to 64 ASCII letters, digits, hyphens or underscores. Its case is
   ignored, and it's shown in lower case.
-- A species is any text of 1 to 60 characters. Its case and the spaces around it are ignored, and
-  it's shown in capitals.
+- A species is any text of up to 60 characters that isn't blank. Its case and the spaces around it
+  are ignored, and it's shown in capitals. A table also leaves out characters that can't be seen, and
+  takes any run of spaces or line breaks as one space. The list of plots shows those as they came.
 - A diameter is in inches, above 0 and up to 500. A factor is in square feet per acre, above 0 and up
   to 1,000. Both have two decimal places at most, and more is refused and not rounded.
 - A tree is expanded by its measured diameter, and not by its class's midpoint.

@@ -248,7 +248,7 @@ test "an awkward species and the largest figures read back from the sheet as fro
 
     as_json = office.get("/stands/north/table")
     cells = csv.rows(office.get("/stands/north/table.csv").body, ',')[1]
-    expect cells[0] == "FIR, \"RED\"\nTOP" and as_json.text_at("rows.0.species") == cells[0]
+    expect cells[0] == "FIR, \"RED\" TOP" and as_json.text_at("rows.0.species") == cells[0]
     expect cells[1..].join(" ") == "0 2 1 916732472.209 916732472.209 500.000 500.000"
     expect as_json.contains(`"trees_per_acre":916732472.209,"trees_per_acre_se":916732472.209,`)
   })

@@ -4,9 +4,10 @@ import error
 import json { Json }
 import ./estimate { Estimate, Figure }
 import ./names { Name }
+import ./species
 import ./stand_table { Row }
 import ./state { State, UploadId }
-import ./tally { Group, Tally }
+import ./tally { Group, Tally, Tree }
 
 // A species or a class that's none marks a total.
 pub data TableRow {
@@ -77,13 +78,28 @@ spec fn counts_in(state: State, id: UploadId, stand: Str) -> Bool {
 fn tallies_of(state: State, stand: Str) -> List<Tally> {
   claim result.size == uploads_of(state, stand).size
   claim every at, id in uploads_of(state, stand) {
-    state.uploads.row(id)?.upload.tally == result[at]
+    state.uploads.row(id) is some(saved) and is_table_form(result[at], saved.upload.tally)
   }
 
   uploads_of(state, stand).map(id => {
     saved = state.uploads.get(id) else panic("an index has only saved rows")
-    saved.upload.tally
+    with_table_names(saved.upload.tally)
   })
+}
+
+fn with_table_names(saved: Tally) -> Tally {
+  trees = saved.trees.map(tree => Tree { ..tree, species: species.in_table(tree.species) })
+  Tally { ..saved, trees }
+}
+
+// It has the saved tally's factor and trees, and differs only in how it spells their species.
+spec fn is_table_form(found: Tally, saved: Tally) -> Bool {
+  found.factor == saved.factor
+    and found.trees.size == saved.trees.size
+    and every at, tree in saved.trees {
+      found.trees[at].diameter == tree.diameter
+        and found.trees[at].species == species.in_table(tree.species)
+    }
 }
 
 pub fn table_of(state: State, stand: Name) -> Table {

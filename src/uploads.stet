@@ -1,13 +1,13 @@
 // Field tablets upload their tallies, and the office withdraws those that are wrong.
 import error
 import json { Json }
-import unicode
 import server/api_keys
 import server/http { Request, Response, SignedIn, Staff }
 import server/rules
 import server/verbs { Verbs }
 import ./intake { Refusal }
 import ./names { Name }
+import ./species { Species }
 import ./state {
   database, is_by_device, is_by_office, PlotNumber, Sequence, State, Upload, UploadId,
 }
@@ -24,9 +24,6 @@ pub fn add_routes(edit router: http.Router<Text>) {
   router.write("DELETE /devices/:device/uploads/:sequence", withdraw)
 }
 
-type Species = Text
-  where it.char_count() <= 60 and not unicode.trim(it).is_empty(), "must be 1 to 60 characters"
-
 data SentTree { species: Species, diameter: Diameter }
 
 type SentTrees = List<SentTree> where it.size <= max_trees_per_plot
@@ -41,7 +38,7 @@ data SentUpload is Json {
 
 fn SentUpload.to_upload(self) -> Upload {
   trees =
-    @trees.map(tree => Tree { species: canonical_species(tree.species), diameter: tree.diameter })
+    @trees.map(tree => Tree { species: species.canonical(tree.species), diameter: tree.diameter })
 
   Upload {
     stand: names.canonical(@stand),
@@ -49,9 +46,6 @@ fn SentUpload.to_upload(self) -> Upload {
     tally: Tally { factor: @basal_area_factor, trees },
   }
 }
-
-// Cruisers type these, so "df" and "DF " are one species. Species codes are written in capitals.
-fn canonical_species(typed: Species) -> Text { unicode.upper(unicode.name_key(typed)) }
 
 data Receipt is Json { device: Text, sequence: Sequence }
 
