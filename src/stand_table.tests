@@ -26,6 +26,24 @@ test "a total's standard error isn't the sum of its parts'" {
   expect found.last()?.basal_area_per_acre == Estimate { mean: 20, standard_error: 0 }
 }
 
+// Returns a plot for each count, with that many firs.
+fn firs(factor: Factor, counts: [Int]) -> List<Tally> {
+  counts.map(count => Tally { factor, trees: List.filled(count, tree("DF", 12)) })
+}
+
+// 13 trees at 46.94 on 8 plots are 76.2775 square feet per acre.
+test "the same number of trees has the same basal area, whichever plots they're on" {
+  counts = each([5, 1, 1, 2, 2, 0, 2, 0], [13, 0, 0, 0, 0, 0, 0, 0])
+  expect rows(firs(46.94, counts))[0].basal_area_per_acre.mean == 76.278
+}
+
+// Both are 5.8675.
+test "basal area that's all on one plot has a standard error equal to its mean" {
+  counts = List.filled_by(16, plot => if plot == 6 { 2 } else { 0 })
+  expect rows(firs(46.94, counts))[0].basal_area_per_acre
+    == Estimate { mean: 5.868, standard_error: 5.868 }
+}
+
 test "a stand with no trees has a total of zero" {
   zero = Estimate { mean: 0, standard_error: none }
   expect rows([Tally { factor: 20, trees: [] }])
