@@ -71,3 +71,30 @@ fn rounded(value: F64) -> Figure {
 
   Figure.from_float(value, :half_up) else panic("a plot has under a trillion trees per acre")
 }
+
+// Whether `found` has the true mean and standard error of these amounts, each to the nearest
+// thousandth, with a tie going up. There's an amount for each of a stand's plots, in hundredths.
+pub spec fn is_exact_estimate_of(found: Estimate, amounts: [Int]) -> Bool {
+  n = amounts.size
+  total = amounts.sum()
+
+  // The sample variance over the number of plots is this over n * n * (n - 1).
+  scatter = n * amounts.sum(amount => amount * amount) - total * total
+
+  is_nearest(found.mean.units, 10 * total, n) and match found.standard_error {
+    none => n == 1
+    some(figure) => n > 1 and is_nearest_root(figure.units, 100 * scatter, n * n * (n - 1))
+  }
+}
+
+// Whether top / bottom is from `whole` - 1/2 up to, but not including, `whole` + 1/2.
+spec fn is_nearest(whole: Int, top: Int, bottom: Int) -> Bool {
+  (2 * whole - 1) * bottom <= 2 * top < (2 * whole + 1) * bottom
+}
+
+// The same of the square root of top / bottom.
+spec fn is_nearest_root(whole: Int, top: Int, bottom: Int) -> Bool {
+  whole >= 0
+    and (whole == 0 or (2 * whole - 1) * (2 * whole - 1) * bottom <= 4 * top)
+    and 4 * top < (2 * whole + 1) * (2 * whole + 1) * bottom
+}

@@ -1,7 +1,7 @@
 // A stand table: trees and basal area per acre, by species and diameter class.
 part proofs/stand_table
 
-import ./estimate { Estimate, is_estimate_of, without_zeros }
+import ./estimate { Estimate, is_estimate_of, is_exact_estimate_of, without_zeros }
 import ./tally { Group, Share, Tally }
 
 pub data Row {
@@ -48,6 +48,10 @@ spec fn tallied(plots: [Tally], group: Group) -> Int { plots.sum(plot => plot.co
 pub spec fn has_right_figures(row: Row, plots: [Tally]) -> Bool {
   is_estimate_of(row.trees_per_acre, trees_per_acre_by_plot(plots, row.group))
     and is_estimate_of(row.basal_area_per_acre, basal_area_by_plot(plots, row.group))
+    and is_exact_estimate_of(
+      row.basal_area_per_acre,
+      plots.map(plot => plot.factor.units * plot.count_in(row.group)),
+    )
 }
 
 spec fn trees_per_acre_by_plot(plots: [Tally], group: Group) -> [F64] {
