@@ -51,6 +51,7 @@
 - A stand's plots may have different factors. Each has the same weight, including one with no trees.
 - A standard error is the plots' sample standard deviation over the square root of their number, with
   no finite population correction. A total has its own, from each plot's total.
-- Figures are rounded to three places, each by itself, so rows may not add up in the last digit.
+- Figures are rounded to three places, and a tie goes up. Each is rounded by itself, so rows may not
+  add up in the last digit.
 - A plot has at most 500 trees. A stand has at most 10,000 plots and 100,000 trees. A device may save
   100,000 uploads and 1,000,000 trees, counting those that were withdrawn.

@@ -76,8 +76,9 @@ Proved of the figures:
 - A table has one row for each species and class that has a tree, and one for each of their totals.
   Each counts just its own trees. Only the stand's total, which is always there, can have none.
 - A row's means and standard errors are over all of the stand's plots, with a zero for each plot that
-  lacks its trees. They're the usual formulas as worked out in floating point, and then rounded by
-  the library. How near that comes to the exact value is only tested.
+  lacks its trees. For basal area, they're the exact values, rounded to the nearest thousandth. For
+  trees per acre, they're the usual formulas as worked out in floating point, and then rounded by the
+  library. How near those come to the exact values is only tested.
 - A table of one plot has no standard errors, and a table of more has them all.
 - A stand's table is made of just that stand's uploads that aren't withdrawn, each once, in the order
   of their plots. It's refused only if there are none.
@@ -103,7 +104,7 @@ Checked at run time: the ranges of what's uploaded, and, on every change, that n
 tallies that count. The proved rules about what a route may save are checked on every change too.
 
 Only tested:
-- That the figures are within rounding of a plain model's and of some that were worked out
+- That trees per acre are within rounding of a plain model's and of some that were worked out
   separately, and the order of the rows.
 - Reading requests, folding the case of names and species, and that each route sends what the proved
   code made. Drawn runs of uploads, resends, withdrawals, new keys and power failures are compared

@@ -75,6 +75,7 @@ fn rounded(value: F64) -> Figure {
 // Whether `found` has the true mean and standard error of these amounts, each to the nearest
 // thousandth, with a tie going up. There's an amount for each of a stand's plots, in hundredths.
 pub spec fn is_exact_estimate_of(found: Estimate, amounts: [Int]) -> Bool {
+  opaque
   n = amounts.size
   total = amounts.sum()
 
@@ -97,4 +98,45 @@ spec fn is_nearest_root(whole: Int, top: Int, bottom: Int) -> Bool {
   whole >= 0
     and (whole == 0 or (2 * whole - 1) * (2 * whole - 1) * bottom <= 4 * top)
     and 4 * top < (2 * whole + 1) * (2 * whole + 1) * bottom
+}
+
+// As `estimate`, for amounts in whole hundredths. Their figures can end in exactly half a
+// thousandth, which floating point would round up or down by chance.
+pub fn estimate_exactly(values: [Int], plots: Int) -> Estimate {
+  require plots >= 1, values.size <= plots
+  claim (result.standard_error is none) == (plots == 1)
+  claim every amounts: List<Int> {
+    if amounts.size == plots and have_same_sums(values, amounts) {
+      is_exact_estimate_of(result, amounts)
+    }
+  }
+
+  n = i128(plots)
+  total = i128(values.sum())
+  mean = Figure.units(nearest(10 * total, n))
+  if plots == 1 { return Estimate { mean, standard_error: none } }
+
+  scatter = n * values.sum(value => i128(value) * value) - total * total
+  Estimate { mean, standard_error: Figure.units(nearest_root(100 * scatter, n * n * (n - 1))) }
+}
+
+// Zeros add nothing to either sum, so a list may leave them out.
+pub spec fn have_same_sums(values: [Int], amounts: [Int]) -> Bool {
+  values.sum() == amounts.sum()
+    and values.sum(value => value * value) == amounts.sum(amount => amount * amount)
+}
+
+fn nearest(top: i128, bottom: i128) -> Int {
+  require bottom >= 1
+  claim is_nearest(result, top, bottom)
+
+  Int((2 * top + bottom).floor_div(2 * bottom))
+}
+
+fn nearest_root(top: i128, bottom: i128) -> Int {
+  require top >= 0, bottom >= 1
+  claim is_nearest_root(result, top, bottom)
+
+  twice_the_root = Int(4 * top / bottom).isqrt()
+  (twice_the_root + 1) / 2
 }

@@ -1,7 +1,7 @@
 // A stand table: trees and basal area per acre, by species and diameter class.
 part proofs/stand_table
 
-import ./estimate { Estimate, is_estimate_of, is_exact_estimate_of, without_zeros }
+import ./estimate { Estimate, have_same_sums, is_estimate_of, is_exact_estimate_of, without_zeros }
 import ./tally { Group, Share, Tally }
 
 pub data Row {
@@ -39,6 +39,7 @@ pub fn rows(plots: [Tally]) -> List<Row> {
   claim every row in result { has_right_figures(row, plots) }
 
   var table_rows = shares_by_group(plots).map((group, shares) => row(group, shares, plots.size))
+  prove table_rows.all_distinct(each => each.group)
   table_rows.sort_by(each => position(each.group))
   table_rows
 }
@@ -47,18 +48,14 @@ spec fn tallied(plots: [Tally], group: Group) -> Int { plots.sum(plot => plot.co
 
 pub spec fn has_right_figures(row: Row, plots: [Tally]) -> Bool {
   is_estimate_of(row.trees_per_acre, trees_per_acre_by_plot(plots, row.group))
-    and is_estimate_of(row.basal_area_per_acre, basal_area_by_plot(plots, row.group))
-    and is_exact_estimate_of(
-      row.basal_area_per_acre,
-      plots.map(plot => plot.factor.units * plot.count_in(row.group)),
-    )
+    and is_exact_estimate_of(row.basal_area_per_acre, basal_area_by_plot(plots, row.group))
 }
 
 spec fn trees_per_acre_by_plot(plots: [Tally], group: Group) -> [F64] {
   plots.map(plot => plot.trees_per_acre_in(group))
 }
 
-spec fn basal_area_by_plot(plots: [Tally], group: Group) -> [F64] {
+spec fn basal_area_by_plot(plots: [Tally], group: Group) -> [Int] {
   plots.map(plot => plot.basal_area_in(group))
 }
 
@@ -111,6 +108,7 @@ spec fn counted(found: Map<Group, List<Share>>, group: Group) -> Int {
 
 // A total has a standard error of its own, since those of its parts don't add up.
 fn row(group: Group, shares: [Share], plots: Int) -> Row {
+  claim result.group == group and result.count == shares.sum(share => share.count)
   claim every tallies: List<Tally> {
     if tallies.size == plots and are_shares_of(shares, tallies, group) {
       has_right_figures(result, tallies)
@@ -121,8 +119,8 @@ fn row(group: Group, shares: [Share], plots: Int) -> Row {
     group,
     count: shares.sum(share => share.count),
     trees_per_acre: estimate.estimate(shares.map(share => share.trees_per_acre), plots),
-    basal_area_per_acre: estimate.estimate(
-      shares.map(share => F64(share.basal_area_per_acre)),
+    basal_area_per_acre: estimate.estimate_exactly(
+      shares.map(share => share.basal_area_per_acre.units),
       plots,
     ),
   }

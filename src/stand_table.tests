@@ -44,6 +44,12 @@ test "basal area that's all on one plot has a standard error equal to its mean" 
     == Estimate { mean: 5.868, standard_error: 5.868 }
 }
 
+test "the widest spread of basal area that a stand can have is still exact" {
+  counts = List.filled_by(10_000, plot => if plot < 200 { tally.max_trees_per_plot } else { 0 })
+  expect rows(firs(1_000, counts))[0].basal_area_per_acre
+    == Estimate { mean: 10_000, standard_error: 700.035 }
+}
+
 test "a stand with no trees has a total of zero" {
   zero = Estimate { mean: 0, standard_error: none }
   expect rows([Tally { factor: 20, trees: [] }])

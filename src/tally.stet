@@ -96,9 +96,8 @@ pub spec fn Tally.count_in(self, group: Group) -> Int {
 
 pub spec fn Tally.trees_per_acre_in(self, group: Group) -> F64 { expanded(@factor, @trees, group) }
 
-pub spec fn Tally.basal_area_in(self, group: Group) -> F64 {
-  F64(@factor.units * @count_in(group)) / 100.0  // A factor's units are hundredths.
-}
+// This is in hundredths of a square foot, as a factor's units are.
+pub spec fn Tally.basal_area_in(self, group: Group) -> Int { @factor.units * @count_in(group) }
 
 spec fn expanded(factor: Factor, trees: [Tree], group: Group) -> F64 {
   trees.filter(tree => is_in_group(tree, group)).sum(tree => trees_per_acre(factor, tree.diameter))

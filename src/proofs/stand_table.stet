@@ -1,15 +1,15 @@
 // Why a group's shares, which leave out the plots that lack its trees, give the figures for all.
 part of stand_table
 
-// Whether `shares` has the group's amounts on each of the plots where they aren't zero, in order.
+// Whether `shares` stands for the group's amounts on all of the plots, though it has no zeros.
 spec fn are_shares_of(shares: [Share], plots: [Tally], group: Group) -> Bool {
   identical(
     shares.map(share => share.trees_per_acre),
     without_zeros(trees_per_acre_by_plot(plots, group)),
   )
-    and identical(
-      shares.map(share => F64(share.basal_area_per_acre)),
-      without_zeros(basal_area_by_plot(plots, group)),
+    and have_same_sums(
+      shares.map(share => share.basal_area_per_acre.units),
+      basal_area_by_plot(plots, group),
     )
 }
 
@@ -38,17 +38,4 @@ proof fn one_more_plot(shares: [Share], plots: [Tally], at: Int, group: Group, s
     basal_area_by_plot(plots[..at + 1], group),
     basal_area_by_plot(plots[..at], group) + [plots[at].basal_area_in(group)],
   )
-
-  if share is some(next) {
-    prove identical(F64(next.basal_area_per_acre), plots[at].basal_area_in(group))
-    prove F64(next.basal_area_per_acre) > 0.0
-  } else {
-    zero_hundredths(plots[at].factor.units * plots[at].count_in(group))
-    prove identical(plots[at].basal_area_in(group), 0.0)
-  }
-}
-
-proof fn zero_hundredths(units: Int) {
-  require units == 0
-  claim identical(F64(units) / 100.0, 0.0)
 }
