@@ -696,7 +696,8 @@ test "even a careless route saves an upload only for its own device, and can't l
 }
 
 // The next two tests find each route by themselves, including any that's added later. There's only
-// one office, so each of their customers is a crew of it, with two tablets and a stand.
+// one office, so each of their customers is a crew of it, with a stand, a tablet, and a spare whose
+// key is revoked.
 fn set_up_crew(name: Str) -> Customer {
   office = log_in()
   (tablet, spare) = (add_tablet(office, name), add_tablet(office, "{name}-spare"))
@@ -705,10 +706,14 @@ fn set_up_crew(name: Str) -> Customer {
   }
 
   _ = office.delete("/devices/{name}/uploads/2")
+  _ = office.delete("/devices/{name}-spare/key")
   Customer {
     people: [office, tablet],
-    refused: [(tablet, "/* except /uploads/* /login /healthz"), (office, "/uploads/*")],
-    leavers: [(spare, office.new_request("DELETE", "/devices/{name}-spare/key", ""))],
+    refused: [
+      (tablet, "/* except /uploads/* /login /healthz"),
+      (office, "/uploads/*"),
+      (spare, "/* except /login /healthz"),
+    ],
   }
 }
 
