@@ -553,6 +553,39 @@ test "whatever fails, an acknowledged tally is kept and a resend isn't counted t
   })
 }
 
+// A resend saves nothing itself, so its 200 mustn't get ahead of the first copy's save.
+test "whatever fails, a resend is acknowledged only once its tally is safe" {
+  with_server(() => {
+    tablet = add_tablet(log_in(), "t1")
+    body = upload_body(1, plot: 1)
+    replies = simulate(() => tasks.map_index(3, _ => tablet.post("/uploads", body)))
+
+    power_loss()
+    start([])
+    if replies.any(reply => reply.end is :status(200) | :status(201)) {
+      expect tablet.post("/uploads", body).status() == 200
+    }
+  })
+}
+
+test "whatever fails, an acknowledged withdrawal or revocation stays done" {
+  with_server(() => {
+    office = log_in()
+    tablet = add_tablet(office, "t1")
+    expect tablet.post("/uploads", upload_body(1, plot: 1)).status() == 201
+    replies = simulate(() => tasks.map_index(3, i => match i {
+      0 => office.delete("/devices/t1/uploads/1")
+      1 => office.delete("/devices/t1/key")
+      else => tablet.post("/uploads", upload_body(1, plot: 1))
+    }))
+
+    power_loss()
+    start([])
+    if replies[0].end is :status(204) { expect office.get("/stands/north/table").status() == 404 }
+    if replies[1].end is :status(204) { expect tablet.get("/uploads/progress").status() == 401 }
+  })
+}
+
 test "only a tablet can upload, and it can't use the office's routes" {
   with_server(() => {
     office = log_in()
