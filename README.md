@@ -11,7 +11,9 @@ two-inch diameter class, with standard errors across plots.
 
 Those two settings make the office's account at the first start. It listens on 127.0.0.1:8080 and
 saves its data in data/, unless you set HOST, PORT or DATA. Keys and passwords travel in the
-requests, so put it behind TLS before tablets use it.
+requests, so put it behind a TLS proxy before tablets use it, and then set STET_BEHIND_PROXY=https.
+Without that, everyone counts as one client, and a stranger's wrong passwords can keep the office
+from logging in.
 
 Log in, give a tablet its key, upload two plots and download the table:
 
