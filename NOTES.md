@@ -11,6 +11,26 @@
   the office withdraws the tally that's there.
 - **Does "signs its uploads" ask for a signature over the body?** It's taken to mean that a tablet
   sends its own secret key with each upload, as a bearer token.
+- **Should a refused upload stay refused when it's resent?** The spec says that a resend changes
+  nothing, which is taken to be about uploads that were saved. So if a cruiser corrects a plot twice,
+  and the office then withdraws the first tally, whichever correction is resent first is saved, even
+  the older. The alternative is to remember refusals, and have the tablet use a new number.
+- **Are the tablets trusted with a stand's results?** One with a live key can fill any stand in about
+  200 uploads. That shuts the other tablets out until the office withdraws those, one at a time. The
+  room that it found also tells it how many trees the others counted, and so, with the factor and the
+  plots that are taken, the stand's basal area. The alternative is a quota for each device in a stand,
+  or having the office assign stands to devices.
+- **Should species come from a list?** They're free text, so `DF` and `D F`, `12` and `012`, or a
+  Latin and a Cyrillic `C` get separate rows, with no warning. A list that the office keeps would stop
+  that, but would refuse a tally with a species that it lacks.
+- **Should the office be able to get a withdrawn tally back?** No route shows or restores one. So if
+  the office withdraws the wrong one, only a tablet that kept its copy can send it again.
+- **Should an office account be removable?** None is. If its password is lost or stolen, a new
+  OFFICE_NAME lets the office back in, but the old account and its sessions keep working.
+- **How much memory will the server have?** Tallies stay in memory for good, even withdrawn ones.
+  Within its quotas, one tablet that sends the longest species can store about 700 MB. With
+  STET_MEMORY=256M, one filled the server, and every tablet's new uploads then got 507. The
+  alternative is lower quotas or shorter species.
 
 ## Rules that must always hold
 1. Each counted tree stands for the factor divided by its own basal area, in trees per acre. So on
@@ -23,7 +43,7 @@
 7. Only a tablet with a live key can upload, and only as itself. Only the office sees the results.
 8. Only the office can withdraw a tally, and nobody can undo that.
 9. A tablet's replies tell it nothing of other tablets' tallies, beyond that a plot is taken or a
-   stand is full.
+   stand is full. The open questions say what it can work out from those.
 10. A stand's JSON and its sheet show the same figures and the same blanks, from just that stand's
     plots that aren't withdrawn.
 
@@ -45,6 +65,8 @@
 - A species is any text of up to 60 characters that isn't blank. Its case and the spaces around it
   are ignored, and it's shown in capitals. A table also leaves out characters that can't be seen, and
   takes any run of spaces or line breaks as one space. The list of plots shows those as they came.
+- The sheet puts a ' before a species that a spreadsheet would run or turn into a number, such as `=A`
+  or `012`.
 - A diameter is in inches, above 0 and up to 500. A factor is in square feet per acre, above 0 and up
   to 1,000. Both have two decimal places at most, and more is refused and not rounded.
 - A tree is expanded by its measured diameter, and not by its class's midpoint.

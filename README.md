@@ -83,7 +83,8 @@ Proved of the figures:
   library. How near those come to the exact values is only tested.
 - A table of one plot has no standard errors, and a table of more has them all.
 - A stand's table is made of just that stand's uploads that aren't withdrawn, each once, in the order
-  of their plots. It's refused only if there are none.
+  of their plots. It's refused only if there are none. Which spellings it takes for one species is
+  only tested.
 - The table's JSON reads back as the table. The sheet's writer is given a line for each row, whose
   cells read back as the same figures, and are blank where a standard error is missing.
 
@@ -97,7 +98,7 @@ Proved of uploads:
 - No route saves an upload unless its caller's key is among that device's live keys, or withdraws
   one unless its caller has the office's role. Identifying the caller is only tested.
 - Every route asks for the office's role, except the tablets' two, `/login`, `/logout`, `/password`
-  and `/healthz`.
+  and `/healthz`. That the server is started with just those routes and that role is only tested.
 - The reply to an upload depends on what's saved only through its outcome: saved, resent, or which
   of the four refusals. A tablet's highest sequence number is the highest of its own. These two
   proofs stop short of the handlers, and say nothing of how long a reply takes.
@@ -111,11 +112,14 @@ Only tested:
 - Reading requests, folding the case of names and species, and that each route sends what the proved
   code made. Drawn runs of uploads, resends, withdrawals, new keys and power failures are compared
   with a model through the routes, including the lists of stands and plots.
+- That species which differ only in case, spacing or unseen characters share their rows, and that
+  others don't.
 - The JSON's names and nulls, and the sheet's headings and quoting.
 - That a tablet gets the same replies from the whole server, whatever another has sent or had
-  withdrawn, unless it tries a plot that's taken. That isn't tried on a stand that's full.
-- That an acknowledged tally outlasts crashes, power loss and a bad disk, and that uploads which race
-  or are cut off count once.
+  withdrawn, unless it tries a plot that's taken or a stand that's full. By filling a stand, a tablet
+  can learn how many trees the others counted there (see NOTES.md).
+- That an acknowledged tally, withdrawal or revocation outlasts crashes, power loss and a bad disk,
+  and that uploads which race or are cut off count once.
 - That logins and keys let in the right callers, and that a revoked key stops working.
 - Stands that are at their limits, on the built server (test/largest.py). A device's quotas are
   tried only with small limits.
