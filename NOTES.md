@@ -1,36 +1,11 @@
 # Notes
 
 ## Open questions about the spec
-- **Where do the two-inch classes break?** The spec doesn't say. They follow cruising custom, and
-  are named by their even midpoints: the 12-inch class runs from 11.00 up to, but not including,
-  13.00. A tree under one inch is in class 0.
-- **What if a device reuses a sequence number for a different tally?** Nothing changes, as for a
-  resend, but the tablet gets 409, so that it doesn't take the new tally for saved.
-- **What if a plot is uploaded again under another sequence number, or by another device?** It could
-  be a correction, or two cruisers could have used one plot number. So it's refused with 409 until
-  the office withdraws the tally that's there.
-- **Does "signs its uploads" ask for a signature over the body?** It's taken to mean that a tablet
-  sends its own secret key with each upload, as a bearer token.
-- **Should a refused upload stay refused when it's resent?** The spec says that a resend changes
-  nothing, which is taken to be about uploads that were saved. So if a cruiser corrects a plot twice,
-  and the office then withdraws the first tally, whichever correction is resent first is saved, even
-  the older. The alternative is to remember refusals, and have the tablet use a new number.
-- **Are the tablets trusted with a stand's results?** One with a live key can fill any stand in about
-  200 uploads. That shuts the other tablets out until the office withdraws those, one at a time. The
-  room that it found also tells it how many trees the others counted, and so, with the factor and the
-  plots that are taken, the stand's basal area. The alternative is a quota for each device in a stand,
-  or having the office assign stands to devices.
-- **Should species come from a list?** They're free text, so `DF` and `D F`, `12` and `012`, or a
-  Latin and a Cyrillic `C` get separate rows, with no warning. A list that the office keeps would stop
-  that, but would refuse a tally with a species that it lacks.
-- **Should the office be able to get a withdrawn tally back?** No route shows or restores one. So if
-  the office withdraws the wrong one, only a tablet that kept its copy can send it again.
-- **Should an office account be removable?** None is. If its password is lost or stolen, a new
-  OFFICE_NAME lets the office back in, but the old account and its sessions keep working.
-- **How much memory will the server have?** Tallies stay in memory for good, even withdrawn ones.
-  Within its quotas, one tablet that sends the longest species can store about 700 MB. With
-  STET_MEMORY=256M, one filled the server, and every tablet's new uploads then got 507. The
-  alternative is lower quotas or shorter species.
+- **Should a closed sale keep its figures if a later release changes how a table is worked out?**
+  Closing saves which tallies counted, and the table is worked out from those each time, since the
+  longest table is too large to save in one change. So a release that changes the arithmetic, the
+  classes, the spelling of species or the sheet has to keep today's for sales that are closed. The
+  alternative is to save the table itself, and refuse to close a sale with a very long one.
 
 ## Rules that must always hold
 1. Each counted tree stands for the factor divided by its own basal area, in trees per acre. So on
@@ -43,32 +18,49 @@
 7. Only a tablet with a live key can upload, and only as itself. Only the office sees the results.
 8. Only the office can withdraw a tally, and nobody can undo that.
 9. A tablet's replies tell it nothing of other tablets' tallies, beyond that a plot is taken or a
-   stand is full. The open questions say what it can work out from those.
+   stand is full. README.md says what it can work out from those.
 10. A stand's JSON and its sheet show the same figures and the same blanks, from just that stand's
     plots that aren't withdrawn.
+11. Once a sale is closed, its table and sheet never change, whatever is uploaded or withdrawn, and
+    across restarts.
+12. A sale counts each of its plots once, and weighs stands by acres alone. A sale of one stand has
+    that stand's figures per acre.
+13. Sales make no difference to any tablet's replies.
 
 ## Other rules
 - There's one office, and its account can use every office route. Starting the server with another
-  OFFICE_NAME adds a second such account. A name that's already there keeps its password.
+  OFFICE_NAME adds a second such account. A name that's already there keeps its password. No
+  account can be removed.
+- A tablet signs an upload by sending its own secret key with it, as a bearer token. One with a live
+  key may upload to any stand, and has no quota of its own there.
 - A device has at most one key, so asking for a second gets 409 until the first is revoked. Sequence
   numbers belong to the device, and carry over to its next key.
 - Sequence and plot numbers are whole numbers from 0. Uploads may come in any order, and with gaps.
 - A resend is recognized for good, even once its upload is withdrawn. It has to list the same trees
   in the same order.
+- A sequence number that's reused for a different tally changes nothing, and gets 409.
+- A plot that's uploaded again, under another sequence number or by another device, gets 409 until
+  the office withdraws the tally that's there.
 - An upload that's refused doesn't use up its sequence number, so it may be saved if it's sent later.
+  Of two refused corrections, whichever is resent first after a withdrawal is saved, even the older.
 - An upload with several reasons to be refused gets the first of `sequence_reused`, `plot_taken`,
   `stand_full` and `device_full`.
-- A withdrawn tally can be uploaded again under a new sequence number.
+- No route shows or restores a withdrawn tally. A tablet that kept its copy can upload it again under
+  a new sequence number.
 - A stand exists while it has a plot that isn't withdrawn. Nobody creates it first.
 - A stand's or a device's name is 1 to 64 ASCII letters, digits, hyphens or underscores. Its case is
   ignored, and it's shown in lower case.
 - A species is any text of up to 60 characters that isn't blank. Its case and the spaces around it
   are ignored, and it's shown in capitals. A table also leaves out characters that can't be seen, and
   takes any run of spaces or line breaks as one space. The list of plots shows those as they came.
+- There's no list of species, so `DF` and `D F`, `12` and `012`, or a Latin and a Cyrillic `C` get
+  separate rows, with no warning.
 - The sheet puts a ' before a species that a spreadsheet would run or turn into a number, such as `=A`
   or `012`.
 - A diameter is in inches, above 0 and up to 500. A factor is in square feet per acre, above 0 and up
   to 1,000. Both have two decimal places at most, and more is refused and not rounded.
+- Classes are named by their even midpoints: the 12-inch class runs from 11.00 up to, but not
+  including, 13.00. A tree under one inch is in class 0.
 - A tree is expanded by its measured diameter, and not by its class's midpoint.
 - A stand's plots may have different factors. Each has the same weight, including one with no trees.
 - A standard error is the plots' sample standard deviation over the square root of their number, with
@@ -76,4 +68,29 @@
 - Figures are rounded to three places, and a tie goes up. Each is rounded by itself, so rows may not
   add up in the last digit.
 - A plot has at most 500 trees. A stand has at most 10,000 plots and 100,000 trees. A device may save
-  100,000 uploads and 1,000,000 trees, counting those that were withdrawn.
+  100,000 uploads and 1,000,000 trees, counting those that were withdrawn. Tallies stay in memory for
+  good, even withdrawn ones.
+
+### Sales
+- A sale is named as a stand is, and has 1 to 100 stands, none twice. Each has acres above 0 and up to
+  10,000, with two decimal places at most. A PUT of anything else gets 400, even for a bad name in its
+  path or a sale that's closed.
+- A sale's stand may have no plots yet, and may be in several sales. Removing a sale removes no tally.
+- A stand's weight is its share of the sale's acres, and it counts as zero where it lacks a row's
+  trees. A figure per acre is the sum of weight times the stand's mean, and its standard error is the
+  root of the sum of the squares of weight times the stand's standard error.
+- If any of a sale's stands has a single plot, every standard error is null.
+- A total is the figure per acre times the sale's acres. An error percent is 100 times t times the
+  standard error over the figure per acre, where t is Student's two-sided 95% value to three places,
+  with plots minus stands degrees of freedom. It's null if the standard error is, or the row has no
+  trees.
+- A sale's figures are worked from unrounded ones and rounded once, total trees to a whole number and
+  the rest as a stand's are.
+- A sale's table gets 409 `stand_not_cruised` if a stand has no plots, and the message names the first
+  by name. Otherwise, over 10,000 plots or 100,000 trees in all gets 409 `sale_too_large`. Closing is
+  refused in the same way, and the sale stays open.
+- Closing a sale again changes nothing, and nothing reopens one. A valid PUT or a DELETE of it gets 409
+  `sale_closed`. Uploads and withdrawals go on, and stands' tables and open sales follow them.
+- A closed sale is `out_of_date` just while the uploads that count in its stands differ from those
+  that counted at closing. A tally that's withdrawn and sent again under a new sequence number is a
+  different upload, even if it has the same trees.

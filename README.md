@@ -63,6 +63,19 @@ Log in, give a tablet its key, upload two plots and download the table:
 A list has `items` and `next`. Pass `next` as `?from=` for the next page, and `?limit=` for up to 200
 items. `GET /healthz` is open to anyone. NOTES.md has the limits and the smaller rules.
 
+## Limits to plan for
+
+- **Tablets are trusted with a stand.** One with a live key can fill any stand in about 200 uploads.
+  That shuts the other tablets out until the office withdraws those, one at a time. The room that it
+  found also tells it how many trees the others counted, and so, with the factor and the plots that
+  are taken, the stand's basal area. Revoke a lost tablet's key at once.
+- **An office account can't be removed.** If its password is lost or stolen, a new OFFICE_NAME lets
+  the office back in, but the old account and its sessions keep working.
+- **Tallies stay in memory for good,** even withdrawn ones. Within its quotas, one tablet that sends
+  the longest species can store about 700 MB. Once three quarters of the server's memory (STET_MEMORY,
+  or the machine's) is in use, every tablet's new uploads get 507. One tablet can do that to a server
+  with 256 MB.
+
 ## What's proved, and what isn't
 
 The proofs hold for every input, in calls that return. They take the store, and the other libraries,
@@ -117,7 +130,7 @@ Only tested:
 - The JSON's names and nulls, and the sheet's headings and quoting.
 - That a tablet gets the same replies from the whole server, whatever another has sent or had
   withdrawn, unless it tries a plot that's taken or a stand that's full. By filling a stand, a tablet
-  can learn how many trees the others counted there (see NOTES.md).
+  can learn how many trees the others counted there (see the limits above).
 - That an acknowledged tally, withdrawal or revocation outlasts crashes, power loss and a bad disk,
   and that uploads which race or are cut off count once.
 - That logins and keys let in the right callers, and that a revoked key stops working.
