@@ -59,6 +59,9 @@ Log in, give a tablet its key, upload two plots and download the table:
 | `DELETE /devices/:device/uploads/:sequence` | Withdraws a wrong tally, so that its plot can be uploaded again under a new sequence number |
 | `GET /stands/:stand/table` | The stand table as JSON. A null species or class marks a total, and a single plot's standard errors are null |
 | `GET /stands/:stand/table.csv` | The same as a sheet, where those standard errors are blank |
+| `PUT /sales/:sale` | Takes `{"stands": [{"stand": "north-40", "acres": 30}]}`, and makes the sale (201) or replaces it (200) |
+| `GET /sales`, `GET /sales/:sale` | Each sale's `stands`, `closed_at` and `out_of_date` |
+| `DELETE /sales/:sale` | Removes the sale, and no tally |
 
 A list has `items` and `next`. Pass `next` as `?from=` for the next page, and `?limit=` for up to 200
 items. `GET /healthz` is open to anyone. NOTES.md has the limits and the smaller rules.

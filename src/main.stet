@@ -12,6 +12,7 @@ import server/saved_state
 import ./accounts
 import ./devices
 import ./privacy
+import ./sales
 import ./stands
 import ./state { database, office_role }
 import ./uploads
@@ -26,6 +27,7 @@ fn add_routes(edit router: http.Router<Text>) {
   devices.add_routes(edit router)
   uploads.add_routes(edit router)
   stands.add_routes(edit router)
+  sales.add_routes(edit router)
   router.health("/healthz", () => true)
 }
 

@@ -586,6 +586,81 @@ test "whatever fails, an acknowledged withdrawal or revocation stays done" {
   })
 }
 
+// Each stand comes with its acres.
+fn sale_body(stands: [(Text, Text)]) -> Text {
+  items = stands.map(((stand, acres)) => "\{\"stand\":\"{stand}\",\"acres\":{acres}}")
+  "\{\"stands\":[{items.join(",")}]}"
+}
+
+const ridge_body = `{"stands":[{"stand":"B","acres":10},{"stand":"a","acres":30}]}`
+
+test "a sale is made, replaced and removed, whatever case its names are in" {
+  with_server(() => {
+    office = log_in()
+    made = office.put("/sales/Ridge", ridge_body)
+    expect made.status() == 201
+    expect made.body
+      == `{"sale":"ridge","stands":[{"stand":"a","acres":30.00},{"stand":"b","acres":10.00}],`
+        + `"closed_at":null,"out_of_date":false}`
+
+    power_loss()
+    start([])
+    expect office.get("/sales/RIDGE").body == made.body
+
+    cruise_north(add_tablet(office, "t1"))
+    replaced = office.put("/sales/ridge", sale_body([("north", "10000")]))
+    expect replaced.status() == 200 and replaced.int_at("stands.size") == 1
+    expect office.get("/sales/ridge").body == replaced.body
+
+    expect office.delete("/sales/Ridge").status() == 204
+    expect office.delete("/sales/ridge").status() == 404
+    expect office.get("/sales/ridge").status() == 404
+    expect office.get("/stands/north/table").int_at("plots") == 3
+  })
+}
+
+test "a sale that's out of range is refused whole" {
+  with_server(() => {
+    office = log_in()
+    many = List.filled_by<(Text, Text)>(101, i => ("s{i}", "0.01"))
+    for body in [
+      "\{}",
+      sale_body([]),
+      sale_body(many),
+      sale_body([("a", "1"), ("b", "1"), ("A", "2")]),
+      sale_body([("a/b", "1")]),
+      sale_body([("a", "0")]),
+      sale_body([("a", "-1")]),
+      sale_body([("a", "10000.01")]),
+      sale_body([("a", "1.005")]),
+    ] {
+      expect office.put("/sales/bad", body).status() == 400
+    }
+
+    for name in ["a.b", "x".repeat(65)] {
+      expect office.put("/sales/{name}", ridge_body).status() == 400
+      expect office.get("/sales/{name}").status() == 404
+    }
+
+    expect office.get("/sales/bad").status() == 404
+    expect office.put("/sales/bad", sale_body(many[..100])).status() == 201
+  })
+}
+
+test "the office pages through sales by name" {
+  with_server(() => {
+    office = log_in()
+    expect office.get("/sales").body == `{"items":[],"next":null}`
+    for name in ["ridge-2", "one", "Ridge", "bare"] { _ = office.put("/sales/{name}", ridge_body) }
+
+    first = office.get("/sales?limit=3")
+    expect first.int_at("items.size") == 3
+    for i, name in ["bare", "one", "ridge"] { expect first.text_at("items.{i}.sale") == name }
+    second = office.get("/sales?limit=3&from={first.text_at("next")}")
+    expect second.body == `{"items":[` + office.get("/sales/ridge-2").body + `],"next":null}`
+  })
+}
+
 test "only a tablet can upload, and it can't use the office's routes" {
   with_server(() => {
     office = log_in()
@@ -605,6 +680,10 @@ test "only a tablet can upload, and it can't use the office's routes" {
       ("GET", "/stands/north/plots"),
       ("GET", "/stands/north/table"),
       ("GET", "/stands/north/table.csv"),
+      ("GET", "/sales"),
+      ("GET", "/sales/ridge"),
+      ("PUT", "/sales/ridge"),
+      ("DELETE", "/sales/ridge"),
     ] {
       expect anonymous().call(method, path, "").status() == 401
       expect tablet.call(method, path, "").status() == 401
@@ -729,8 +808,8 @@ test "even a careless route saves an upload only for its own device, and can't l
 }
 
 // The next two tests find each route by themselves, including any that's added later. There's only
-// one office, so each of their customers is a crew of it, with a stand, a tablet, and a spare whose
-// key is revoked.
+// one office, so each of their customers is a crew of it, with a stand, a sale, a tablet, and a
+// spare whose key is revoked.
 fn set_up_crew(name: Str) -> Customer {
   office = log_in()
   (tablet, spare) = (add_tablet(office, name), add_tablet(office, "{name}-spare"))
@@ -740,6 +819,7 @@ fn set_up_crew(name: Str) -> Customer {
 
   _ = office.delete("/devices/{name}/uploads/2")
   _ = office.delete("/devices/{name}-spare/key")
+  _ = office.put("/sales/{name}", sale_body([(name, "30")]))
   Customer {
     people: [office, tablet],
     refused: [

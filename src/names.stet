@@ -1,4 +1,4 @@
-// The names of devices and stands. They go in paths and file names, so they're kept plain.
+// The names of devices, stands and sales. They go in paths and file names, so they're kept plain.
 
 const name_characters = ascii_set_where(c => c is 'a'..='z' | 'A'..='Z' | '0'..='9' | '-' | '_')
 

@@ -43,9 +43,23 @@ pub UploadIndexes is store.Indexes<UploadId, SavedUpload> {
   }
 }
 
+pub type Acres = Decimal(2) where 0 < it <= 10_000
+
+pub data SaleStand { stand: Text, acres: Acres }
+
+pub const max_stands_per_sale = 100
+
+// They're in the order of their names, and none comes twice.
+pub type SaleStands = List<SaleStand>
+  where 1 <= it.size <= max_stands_per_sale
+    and every at in 1..it.size { it[at - 1].stand < it[at].stand }
+
+pub data Sale { stands: SaleStands }
+
 pub type State {
   pub devices: store.Table<Text, Device> = store.Table(),
   pub uploads: store.Table<UploadId, SavedUpload, store.InMemory, UploadIndexes> = store.Table(),
+  pub sales: store.Table<Text, Sale> = store.Table(),
 }
 
 pub State is store.Tables
@@ -81,7 +95,7 @@ pub State is saved_state.Stored {
   // This runs after every change, whichever route made it. If a rule is broken, nothing is saved.
   fn rules(before: State, after: State, edit tx: Tx) {
     // A new table won't compile until it's listed here.
-    State { devices: _, uploads } = after
+    State { devices: _, uploads, sales: _ } = after
 
     uploads_are_fixed = uploads.all_changes(before.uploads, (_, old_row, new_row) => {
       was = old_row else return true

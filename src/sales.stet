@@ -1,0 +1,76 @@
+// The office's routes for timber sales.
+import error
+import json { Json }
+import server/http { Request, Response, Staff }
+import server/verbs { Verbs }
+import ./names { Name }
+import ./paging { Page, PageQuery }
+import ./state { Acres, database, max_stands_per_sale, Sale, SaleStand, SaleStands, State }
+
+pub fn add_routes(edit router: http.Router<Text>) {
+  router.write("PUT /sales/:sale", put_sale)
+  router.write("DELETE /sales/:sale", remove_sale)
+  router.read("GET /sales", list_sales)
+  router.read("GET /sales/:sale", show_sale)
+}
+
+data SaleView { sale: Text, stands: List<SaleStand>, closed_at: Moment?, out_of_date: Bool }
+SaleView is Json { writes_null = true }
+
+fn view_of(name: Str, sale: Sale) -> SaleView {
+  SaleView { sale: name, stands: sale.stands, closed_at: none, out_of_date: false }
+}
+
+fn sale_named(state: State, name: Str) -> Sale {
+  state.sales.get(name) else fail error.not_found("there's no such sale")
+}
+
+data SentStand { stand: Name, acres: Acres }
+
+type SentStands = List<SentStand> where 1 <= it.size <= max_stands_per_sale
+
+data SentSale is Json { stands: SentStands }
+
+fn SentSale.to_sale(self) -> Sale {
+  stands = @stands.map(sent => SaleStand { stand: names.canonical(sent.stand), acres: sent.acres })
+  in_order = SaleStands.of(stands.sorted_by(each => each.stand))
+  Sale { stands: error.check_field("stands", in_order, "can't have a stand twice") }
+}
+
+// If `sale` were a Name, a bad one would get 404 and not 400.
+fn put_sale(caller: Staff<Text>, request: Request, sale: Str, sent: SentSale) -> Response {
+  name = names.canonical(
+    error.check_field(
+      "sale",
+      Name.of(sale),
+      "must be 1 to 64 letters, digits, hyphens or underscores",
+    )
+  )
+  new_sale = sent.to_sale()
+  database.write(request, caller, (state, _) => {
+    status: u16 = if state.sales.has(name) { 200 } else { 201 }
+    state.sales.put(name, new_sale)
+    http.json_of(status, view_of(name, new_sale))
+  })
+}
+
+fn remove_sale(caller: Staff<Text>, request: Request, sale: Name) -> Response {
+  name = names.canonical(sale)
+  database.write(request, caller, (state, _) => {
+    _ = sale_named(state, name)
+    state.sales.remove(name)
+    http.empty(204)
+  })
+}
+
+fn show_sale(_: Staff<Text>, request: Request, sale: Name) -> SaleView {
+  name = names.canonical(sale)
+  database.read(request, state => view_of(name, sale_named(state, name)))
+}
+
+fn list_sales(_: Staff<Text>, request: Request, query: PageQuery) -> Page<SaleView> {
+  database.read(request, state => {
+    page = state.sales.all().page(query.from, query.limit, (name, sale) => view_of(name, sale))
+    Page { items: page.items, next: page.next }
+  })
+}
