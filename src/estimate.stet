@@ -53,20 +53,27 @@ pub fn estimate(values: [F64], plots: Int) -> Estimate {
     )
   }
 
+  mean = rounded(average(values, plots))
+  if plots == 1 { return Estimate { mean, standard_error: none } }
+  Estimate { mean, standard_error: rounded(variance_of_mean(values, plots).sqrt()) }
+}
+
+pub fn average(values: [F64], plots: Int) -> F64 { values.sum() / F64(plots) }
+
+// The square of the standard error.
+pub fn variance_of_mean(values: [F64], plots: Int) -> F64 {
+  require plots >= 2, values.size <= plots
+
   n = F64(plots)
-  mean = values.sum() / n
-  if plots == 1 {
-    return Estimate { mean: rounded(mean), standard_error: none }
-  }
+  mean = average(values, plots)
 
   // Squaring the deviations, and not the values, keeps rounding from making the variance negative.
   zeros = F64(plots - values.size)
   squared_deviations = values.sum(value => (value - mean) * (value - mean)) + zeros * mean * mean
-  variance = squared_deviations / (n - 1.0)
-  Estimate { mean: rounded(mean), standard_error: rounded((variance / n).sqrt()) }
+  squared_deviations / (n - 1.0) / n
 }
 
-fn rounded(value: F64) -> Figure {
+pub fn rounded(value: F64) -> Figure {
   claim is_rounded(result, value)
 
   Figure.from_float(value, :half_up) else panic("a plot has under a trillion trees per acre")
@@ -112,12 +119,17 @@ pub fn estimate_exactly(values: [Int], plots: Int) -> Estimate {
   }
 
   n = i128(plots)
-  total = i128(values.sum())
-  mean = Figure.units(nearest(10 * total, n))
+  mean = Figure.units(nearest(10 * i128(values.sum()), n))
   if plots == 1 { return Estimate { mean, standard_error: none } }
 
-  scatter = n * values.sum(value => i128(value) * value) - total * total
-  Estimate { mean, standard_error: Figure.units(nearest_root(100 * scatter, n * n * (n - 1))) }
+  thousandths = nearest_root(100 * scatter_of(values, plots), n * n * (n - 1))
+  Estimate { mean, standard_error: Figure.units(thousandths) }
+}
+
+// With n plots, the square of the standard error is this over n * n * (n - 1).
+pub fn scatter_of(values: [Int], plots: Int) -> i128 {
+  total = i128(values.sum())
+  i128(plots) * values.sum(value => i128(value) * value) - total * total
 }
 
 // Zeros add nothing to either sum, so a list may leave them out.

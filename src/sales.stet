@@ -5,7 +5,8 @@ import server/http { Request, Response, Staff }
 import server/verbs { Verbs }
 import ./names { Name }
 import ./paging { Page, PageQuery }
-import ./state { Acres, database, max_stands_per_sale, Sale, SaleStand, SaleStands, State }
+import ./state { database, max_stands_per_sale, Sale, SaleStand, SaleStands, State }
+import ./weighted { Acres }
 
 pub fn add_routes(edit router: http.Router<Text>) {
   router.write("PUT /sales/:sale", put_sale)

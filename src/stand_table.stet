@@ -60,7 +60,7 @@ spec fn basal_area_by_plot(plots: [Tally], group: Group) -> [Int] {
 }
 
 // Gives each group its shares on the plots where it has a tree.
-fn shares_by_group(plots: [Tally]) -> Map<Group, List<Share>> {
+pub fn shares_by_group(plots: [Tally]) -> Map<Group, List<Share>> {
   claim every group: Group { counted(result, group) == tallied(plots, group) }
   claim every group: Group { are_shares_of(shares_in(result, group), plots, group) }
   claim result.has(tally.all_trees)
@@ -126,6 +126,6 @@ fn row(group: Group, shares: [Share], plots: Int) -> Row {
   }
 }
 
-fn position(group: Group) -> (Bool, Text, Bool, Int) {
+pub fn position(group: Group) -> (Bool, Text, Bool, Int) {
   (group.species is none, group.species else "", group.class is none, group.class else 0)
 }

@@ -4,6 +4,7 @@ import server/api_keys
 import server/saved_state { Tx }
 import server/store
 import ./tally { Tally }
+import ./weighted { Acres }
 
 // A field tablet. The library stores its key, as that of a team with the device's name.
 pub data Device { added_at: Moment }
@@ -42,8 +43,6 @@ pub UploadIndexes is store.Indexes<UploadId, SavedUpload> {
     @plot.add_unique((saved.upload.stand, saved.upload.plot))  // No plot is counted twice.
   }
 }
-
-pub type Acres = Decimal(2) where 0 < it <= 10_000
 
 pub data SaleStand { stand: Text, acres: Acres }
 
