@@ -62,6 +62,8 @@ Log in, give a tablet its key, upload two plots and download the table:
 | `PUT /sales/:sale` | Takes `{"stands": [{"stand": "north-40", "acres": 30}]}`, and makes the sale (201) or replaces it (200) |
 | `GET /sales`, `GET /sales/:sale` | Each sale's `stands`, `closed_at` and `out_of_date` |
 | `DELETE /sales/:sale` | Removes the sale, and no tally |
+| `GET /sales/:sale/table` | A stand table over the sale's stands, weighed by their acres. Each row adds totals for the whole sale, and sampling errors as percents at 95%. A 409 has the `error` `stand_not_cruised` or `sale_too_large` |
+| `GET /sales/:sale/table.csv` | The same as a sheet |
 
 A list has `items` and `next`. Pass `next` as `?from=` for the next page, and `?limit=` for up to 200
 items. `GET /healthz` is open to anyone. NOTES.md has the limits and the smaller rules.

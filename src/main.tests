@@ -661,6 +661,125 @@ test "the office pages through sales by name" {
   })
 }
 
+// Each plot is a list of species, where a DF is 12 inches and a WH is 20. Plots are numbered from
+// `first`, and have those sequence numbers too.
+fn cruise(tablet: TestClient, stand: Str, factor: Str, first: Int, plots: [Str]) {
+  for i, plot in plots {
+    trees = plot.words().map(species => {
+      "\{\"species\":\"{species}\",\"diameter\":{if species == "WH" { 20 } else { 12 }}}"
+    })
+
+    body = upload_body(first + i, plot: first + i, "[{trees.join(",")}]", stand)
+    reply = tablet.post("/uploads", body.replace(`factor":20`, "factor\":{factor}"))
+    expect reply.status() == 201
+  }
+}
+
+fn set_up_ridge(office: TestClient, tablet: TestClient) {
+  cruise(tablet, "a", factor: "20", first: 1, ["DF DF", "DF", ""])
+  cruise(tablet, "b", factor: "40", first: 11, ["DF WH", "WH WH WH"])
+  expect office.put("/sales/Ridge", ridge_body).status() == 201
+}
+
+fn last_line(office: TestClient, sale: Str) -> Text {
+  sheet_lines(office.get("/sales/{sale}/table.csv")).last() else panic("the sheet is empty")
+}
+
+fn is_refused(reply: Reply, code: Str) -> Bool {
+  reply.status() == 409 and reply.text_at("error") == code
+}
+
+test "a sale's table and sheet match those that were worked out by hand" {
+  with_server(() => {
+    office = log_in()
+    set_up_ridge(office, add_tablet(office, "t1"))
+
+    as_json = office.get("/sales/Ridge/table")
+    expect as_json.int_at("rows.size") == 7
+    expect as_json.body.starts_with(
+      `{"sale":"ridge","acres":40.00,"plots":5,"stands":[{"stand":"a","acres":30.00,"plots":3},`
+        + `{"stand":"b","acres":10.00,"plots":2}],"rows":[{"species":"DF","diameter_class":12,`
+    )
+    expect as_json.json_at("rows.6")
+      == `{"species":null,"diameter_class":null,"trees_counted":8,`
+        + `"trees_per_acre":34.632,"trees_per_acre_se":11.170,`
+        + `"basal_area_per_acre":40.000,"basal_area_per_acre_se":10.000,`
+        + `"total_trees":1385,"total_basal_area":1600.000,`
+        + `"trees_error_percent":102.628,"basal_area_error_percent":79.550}`
+
+    as_sheet = office.get("/sales/Ridge/table.csv")
+    expect as_sheet.header("content-type").starts_with("text/csv")
+    expect as_sheet.header("content-disposition").contains("ridge-sale-table.csv")
+    expect sheet_lines(as_sheet) == [
+      "Species,Diameter class (in),Plots in sale,Trees counted,Trees per acre,Trees per acre SE,"
+        + "Basal area (sq ft per acre),Basal area SE,Sale acres,Total trees,"
+        + "Total basal area (sq ft),Trees error (% at 95%),Basal area error (% at 95%)",
+      "DF,12,5,4,25.465,12.732,20.000,10.000,40.00,1019,800.000,159.100,159.100",
+      "DF,All classes,5,4,25.465,12.732,20.000,10.000,40.00,1019,800.000,159.100,159.100",
+      "WH,20,5,4,9.167,4.584,20.000,10.000,40.00,367,800.000,159.100,159.100",
+      "WH,All classes,5,4,9.167,4.584,20.000,10.000,40.00,367,800.000,159.100,159.100",
+      "All species,12,5,4,25.465,12.732,20.000,10.000,40.00,1019,800.000,159.100,159.100",
+      "All species,20,5,4,9.167,4.584,20.000,10.000,40.00,367,800.000,159.100,159.100",
+      "All species,All classes,5,8,34.632,11.170,40.000,10.000,40.00,1385,1600.000,102.628,79.550",
+    ]
+    for path in ["table", "table.csv"] { expect office.get("/sales/a/{path}").status() == 404 }
+  })
+}
+
+test "a sale has no table until each stand has a plot, and then no errors until each has two" {
+  with_server(() => {
+    office = log_in()
+    tablet = add_tablet(office, "t1")
+    set_up_ridge(office, tablet)
+    _ = office.put("/sales/wide", sale_body([("z", "1"), ("a", "30"), ("b", "10"), ("C", "2.5")]))
+    for path in ["table", "table.csv"] {
+      refused = office.get("/sales/wide/{path}")
+      expect is_refused(refused, "stand_not_cruised")
+      expect refused.text_at("message") == "stand c has no plots"
+    }
+
+    _ = office.put("/sales/wide", sale_body([("a", "30"), ("b", "10"), ("c", "2.5")]))
+    cruise(tablet, "c", factor: "20", first: 21, ["DF"])
+    expect last_line(office, "wide")
+      == "All species,All classes,6,9,34.093,,38.824,,42.50,1449,1650.000,,"
+    expect office.get("/sales/wide/table").body.count(`_se":null`) == 14
+    expect office.get("/sales/wide/table").body.count(`_percent":null`) == 14
+
+    expect office.put("/sales/wide", sale_body([("a", "10000")])).status() == 200
+    expect office.get("/sales/wide/table").json_at("rows.3.total_basal_area") == "200000.000"
+  })
+}
+
+test "a sale of one stand has its figures, even if it has no trees" {
+  with_server(() => {
+    office = log_in()
+    tablet = add_tablet(office, "t1")
+    plots = ["DF DF DF DF DF", "DF", "DF", "DF DF", "DF DF", "", "DF DF", ""]
+    cruise(tablet, "d", factor: "46.94", first: 1, plots)
+    cruise(tablet, "e", factor: "20", first: 11, ["", ""])
+    _ = office.put("/sales/one", sale_body([("d", "7")]))
+    _ = office.put("/sales/bare", sale_body([("e", "5")]))
+
+    own = "All species,All classes,8,13,97.120,33.766,76.278,26.520"
+    expect sheet_lines(office.get("/stands/d/table.csv")).last() == own
+    expect last_line(office, "one") == "{own},7.00,680,533.943,82.226,82.226"
+    expect sheet_lines(office.get("/sales/bare/table.csv"))[1..]
+      == ["All species,All classes,2,0,0.000,0.000,0.000,0.000,5.00,0,0.000,,"]
+  })
+}
+
+test "a species has one row however a sale's stands spell it, and can't be a formula" {
+  with_server(() => {
+    office = log_in()
+    tablet = add_tablet(office, "t1")
+    cruise(tablet, "a", factor: "20", first: 1, ["=a1"])
+    cruise(tablet, "b", factor: "20", first: 2, ["\u{feff}=A1"])
+    _ = office.put("/sales/ridge", ridge_body)
+    lines = sheet_lines(office.get("/sales/ridge/table.csv"))
+    expect lines.size == 5 and lines[1] == "'=A1,12,2,2,25.465,,20.000,,40.00,1019,800.000,,"
+  })
+}
+
 test "only a tablet can upload, and it can't use the office's routes" {
   with_server(() => {
     office = log_in()
@@ -682,6 +801,8 @@ test "only a tablet can upload, and it can't use the office's routes" {
       ("GET", "/stands/north/table.csv"),
       ("GET", "/sales"),
       ("GET", "/sales/ridge"),
+      ("GET", "/sales/ridge/table"),
+      ("GET", "/sales/ridge/table.csv"),
       ("PUT", "/sales/ridge"),
       ("DELETE", "/sales/ridge"),
     ] {

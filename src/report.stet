@@ -25,7 +25,7 @@ pub TableRow is Json { writes_null = true }
 pub data Table { stand: Text, plots: Int, rows: List<TableRow> }
 pub Table is Json
 
-fn table_row(row: Row) -> TableRow {
+pub fn table_row(row: Row) -> TableRow {
   TableRow {
     species: row.group.species,
     diameter_class: row.group.class,
@@ -52,7 +52,7 @@ spec fn TableRow.as_read(self) -> Row {
 
 // Returns the uploads that are a stand's plots. They're in the order of the plots' numbers, so the
 // order that they arrived in can't affect the rounding.
-fn uploads_of(state: State, stand: Str) -> List<UploadId> {
+pub fn uploads_of(state: State, stand: Str) -> List<UploadId> {
   // They're all of that stand's that aren't withdrawn, and no others, each once.
   claim every id: UploadId { result.has(id) == counts_in(state, id, stand) }
   claim result.all_distinct(id => id)
@@ -75,14 +75,14 @@ spec fn counts_in(state: State, id: UploadId, stand: Str) -> Bool {
   state.uploads.row(id) is some(saved) and saved.counts_in(stand)
 }
 
-fn tallies_of(state: State, stand: Str) -> List<Tally> {
-  claim result.size == uploads_of(state, stand).size
-  claim every at, id in uploads_of(state, stand) {
+pub fn tallies_of(state: State, ids: [UploadId]) -> List<Tally> {
+  claim result.size == ids.size
+  claim every at, id in ids {
     state.uploads.row(id) is some(saved) and is_table_form(result[at], saved.upload.tally)
   }
 
-  uploads_of(state, stand).map(id => {
-    saved = state.uploads.get(id) else panic("an index has only saved rows")
+  ids.map(id => {
+    saved = state.uploads.get(id) else panic("a saved upload is never removed")
     with_table_names(saved.upload.tally)
   })
 }
@@ -106,13 +106,14 @@ pub fn table_of(state: State, stand: Name) -> Table {
   spec canonical = stand.lower_ascii()
   claim succeeds == any id: UploadId { counts_in(state, id, canonical) }
   claim if succeeds {
+    tallies = tallies_of(state, uploads_of(state, canonical))
     result.stand == canonical
-      and result.plots == tallies_of(state, canonical).size
-      and result.rows.map(row => row.as_read()) == stand_table.rows(tallies_of(state, canonical))
+      and result.plots == tallies.size
+      and result.rows.map(row => row.as_read()) == stand_table.rows(tallies)
   }
 
   name = names.canonical(stand)
-  plots = tallies_of(state, name)
+  plots = tallies_of(state, uploads_of(state, name))
   if plots.is_empty() { fail error.not_found("that stand has no plots") }
   Table { stand: name, plots: plots.size, rows: stand_table.rows(plots).map(table_row) }
 }
@@ -124,7 +125,7 @@ pub fn json_of(found: Table) -> Text {
   json.encode(found)
 }
 
-const headings: List<Text> = [
+pub const headings: List<Text> = [
   "Species",
   "Diameter class (in)",
   "Plots in stand",
@@ -155,7 +156,7 @@ pub fn sheet_of(found: Table) -> csv.Writer {
   sheet
 }
 
-fn cells_of(row: TableRow, plots: Int) -> List<Text> {
+pub fn cells_of(row: TableRow, plots: Int) -> List<Text> {
   claim is_line_for(result, row, plots)
 
   [
@@ -187,6 +188,6 @@ spec fn shows(cell: Str, figure: Figure?) -> Bool {
   if figure is none { cell == "" } else { Figure.read(cell) == figure }
 }
 
-fn blank_if_none(figure: Figure?) -> Text {
+pub fn blank_if_none(figure: Figure?) -> Text {
   if figure is some(known) { "{known}" } else { "" }
 }

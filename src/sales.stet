@@ -2,9 +2,12 @@
 import error
 import json { Json }
 import server/http { Request, Response, Staff }
+import server/sheets
 import server/verbs { Verbs }
 import ./names { Name }
 import ./paging { Page, PageQuery }
+import ./sale_report
+import ./stands
 import ./state { database, max_stands_per_sale, Sale, SaleStand, SaleStands, State }
 import ./weighted { Acres }
 
@@ -13,6 +16,12 @@ pub fn add_routes(edit router: http.Router<Text>) {
   router.write("DELETE /sales/:sale", remove_sale)
   router.read("GET /sales", list_sales)
   router.read("GET /sales/:sale", show_sale)
+
+  // A sale may be as large as a stand, so its table gets the same limits.
+  router.with(stands.table_limits, group => {
+    group.read("GET /sales/:sale/table", show_table)
+    group.read("GET /sales/:sale/table.csv", download_table)
+  })
 }
 
 data SaleView { sale: Text, stands: List<SaleStand>, closed_at: Moment?, out_of_date: Bool }
@@ -33,8 +42,8 @@ type SentStands = List<SentStand> where 1 <= it.size <= max_stands_per_sale
 data SentSale is Json { stands: SentStands }
 
 fn SentSale.to_sale(self) -> Sale {
-  stands = @stands.map(sent => SaleStand { stand: names.canonical(sent.stand), acres: sent.acres })
-  in_order = SaleStands.of(stands.sorted_by(each => each.stand))
+  named = @stands.map(sent => SaleStand { stand: names.canonical(sent.stand), acres: sent.acres })
+  in_order = SaleStands.of(named.sorted_by(each => each.stand))
   Sale { stands: error.check_field("stands", in_order, "can't have a stand twice") }
 }
 
@@ -73,5 +82,21 @@ fn list_sales(_: Staff<Text>, request: Request, query: PageQuery) -> Page<SaleVi
   database.read(request, state => {
     page = state.sales.all().page(query.from, query.limit, (name, sale) => view_of(name, sale))
     Page { items: page.items, next: page.next }
+  })
+}
+
+fn show_table(_: Staff<Text>, request: Request, sale: Name) -> Response {
+  name = names.canonical(sale)
+  database.read(request, state => {
+    found = sale_report.table_of(state, name, sale_named(state, name))
+    http.json(200, sale_report.json_of(found))
+  })
+}
+
+fn download_table(_: Staff<Text>, request: Request, sale: Name) -> Response {
+  name = names.canonical(sale)
+  database.read(request, state => {
+    found = sale_report.table_of(state, name, sale_named(state, name))
+    sheets.download("{name}-sale-table.csv", sale_report.sheet_of(found))
   })
 }

@@ -53,6 +53,9 @@ pub type SaleStands = List<SaleStand>
   where 1 <= it.size <= max_stands_per_sale
     and every at in 1..it.size { it[at - 1].stand < it[at].stand }
 
+// A sale's stand, with the uploads that were its plots at one moment, in the order of the plots.
+pub data CruisedStand { stand: Text, acres: Acres, uploads: List<UploadId> }
+
 pub data Sale { stands: SaleStands }
 
 pub type State {
