@@ -732,12 +732,13 @@ test "a sale has no table until each stand has a plot, and then no errors until 
     tablet = add_tablet(office, "t1")
     set_up_ridge(office, tablet)
     _ = office.put("/sales/wide", sale_body([("z", "1"), ("a", "30"), ("b", "10"), ("C", "2.5")]))
-    for path in ["table", "table.csv"] {
-      refused = office.get("/sales/wide/{path}")
+    for (method, path) in [("GET", "table"), ("GET", "table.csv"), ("POST", "close")] {
+      refused = office.call(method, "/sales/wide/{path}", "")
       expect is_refused(refused, "stand_not_cruised")
       expect refused.text_at("message") == "stand c has no plots"
     }
 
+    expect office.get("/sales/wide").json_at("closed_at") == "null"
     _ = office.put("/sales/wide", sale_body([("a", "30"), ("b", "10"), ("c", "2.5")]))
     cruise(tablet, "c", factor: "20", first: 21, ["DF"])
     expect last_line(office, "wide")
@@ -780,6 +781,77 @@ test "a species has one row however a sale's stands spell it, and can't be a for
   })
 }
 
+fn table_and_sheet(office: TestClient, sale: Str) -> (Text, Text) {
+  as_json = office.get("/sales/{sale}/table")
+  as_sheet = office.get("/sales/{sale}/table.csv")
+  expect as_json.status() == 200 and as_sheet.status() == 200
+  (as_json.body, as_sheet.body)
+}
+
+fn is_out_of_date(office: TestClient, sale: Str) -> Bool {
+  json.decode<Bool>(office.get("/sales/{sale}").json_at("out_of_date"))
+}
+
+test "a closed sale keeps its table through a late upload, withdrawals and a restart" {
+  with_server(() => {
+    office = log_in()
+    tablet = add_tablet(office, "t1")
+    set_up_ridge(office, tablet)
+    reported = table_and_sheet(office, "ridge")
+    expect office.post("/sales/ridge-2/close", "").status() == 404
+
+    closed = office.post("/sales/Ridge/close", "")
+    expect closed.status() == 200 and closed.text_at("closed_at").starts_with("2027-03-01T09:")
+    expect closed.body == office.get("/sales/ridge").body and not is_out_of_date(office, "ridge")
+
+    cruise(tablet, "a", factor: "20", first: 4, ["WH"])
+    expect office.get("/stands/a/table").int_at("plots") == 4
+    expect table_and_sheet(office, "ridge") == reported and is_out_of_date(office, "ridge")
+    expect office.put("/sales/ridge-2", ridge_body).status() == 201
+    expect last_line(office, "ridge-2")
+      == "All species,All classes,6,9,31.576,8.562,40.000,7.906,40.00,1263,1600.000,75.272,54.866"
+
+    expect office.delete("/devices/t1/uploads/4").status() == 204
+    expect not is_out_of_date(office, "ridge")
+
+    for i in [11, 12] {
+      expect office.delete("/devices/t1/uploads/{i}").status() == 204
+    }
+
+    wait(1h)
+    power_loss()
+    start([])
+    expect office.get("/stands/b/table").status() == 404
+    expect is_refused(office.get("/sales/ridge-2/table"), "stand_not_cruised")
+    expect table_and_sheet(office, "ridge") == reported and is_out_of_date(office, "ridge")
+
+    again = office.post("/sales/ridge/close", "")
+    expect again.status() == 200 and again.body == closed.body.replace("false", "true")
+    expect office.get("/sales").json_at("items.0") == again.body
+    expect is_refused(office.put("/sales/ridge", ridge_body), "sale_closed")
+    expect is_refused(office.delete("/sales/ridge"), "sale_closed")
+    expect office.put("/sales/ridge", sale_body([])).status() == 400
+    expect table_and_sheet(office, "ridge") == reported
+  })
+}
+
+test "a plot that's replaced puts a closed sale out of date, but a resend or another stand doesn't" {
+  with_server(() => {
+    office = log_in()
+    tablet = add_tablet(office, "t1")
+    set_up_ridge(office, tablet)
+    _ = office.post("/sales/ridge/close", "")
+
+    cruise(tablet, "a-2", factor: "20", first: 21, ["DF"])
+    expect tablet.post("/uploads", upload_body(2, plot: 2, stand: "a")).status() == 200
+    expect not is_out_of_date(office, "ridge")
+
+    _ = office.delete("/devices/t1/uploads/2")
+    expect tablet.post("/uploads", upload_body(22, plot: 2, stand: "a")).status() == 201
+    expect is_out_of_date(office, "ridge")
+  })
+}
+
 test "only a tablet can upload, and it can't use the office's routes" {
   with_server(() => {
     office = log_in()
@@ -804,6 +876,7 @@ test "only a tablet can upload, and it can't use the office's routes" {
       ("GET", "/sales/ridge/table"),
       ("GET", "/sales/ridge/table.csv"),
       ("PUT", "/sales/ridge"),
+      ("POST", "/sales/ridge/close"),
       ("DELETE", "/sales/ridge"),
     ] {
       expect anonymous().call(method, path, "").status() == 401
@@ -929,8 +1002,8 @@ test "even a careless route saves an upload only for its own device, and can't l
 }
 
 // The next two tests find each route by themselves, including any that's added later. There's only
-// one office, so each of their customers is a crew of it, with a stand, a sale, a tablet, and a
-// spare whose key is revoked.
+// one office, so each of their customers is a crew of it, with a stand, an open sale and a closed
+// one, a tablet, and a spare whose key is revoked.
 fn set_up_crew(name: Str) -> Customer {
   office = log_in()
   (tablet, spare) = (add_tablet(office, name), add_tablet(office, "{name}-spare"))
@@ -941,6 +1014,8 @@ fn set_up_crew(name: Str) -> Customer {
   _ = office.delete("/devices/{name}/uploads/2")
   _ = office.delete("/devices/{name}-spare/key")
   _ = office.put("/sales/{name}", sale_body([(name, "30")]))
+  _ = office.put("/sales/{name}-sold", sale_body([(name, "30")]))
+  _ = office.post("/sales/{name}-sold/close", "")
   Customer {
     people: [office, tablet],
     refused: [

@@ -38,6 +38,16 @@ fn plots_in(state: State, stand: Text) -> Int {
   state.uploads.count_by(it => it.stand_trees, stand)
 }
 
+pub fn is_out_of_date(state: State, sale: Sale) -> Bool {
+  closing = sale.closing else return false
+
+  // Counting first keeps this quick, however much the stands have grown.
+  closing.stands.any(each => {
+    plots_in(state, each.stand) != each.uploads.size
+      or report.uploads_of(state, each.stand) != each.uploads
+  })
+}
+
 pub data TableRow {
   per_acre: Flat<report.TableRow>,
   total_trees: Int,
@@ -78,7 +88,7 @@ fn table_row(row: Row) -> TableRow {
 }
 
 pub fn table_of(state: State, name: Str, sale: Sale) -> Table {
-  stands = cruised(state, sale.stands)
+  stands = sale.closing?.stands else cruised(state, sale.stands)
   tallied = stands.map(each => sale_table.Stand {
     acres: each.acres,
     plots: report.tallies_of(state, each.uploads),

@@ -8,17 +8,19 @@ import ./names { Name }
 import ./paging { Page, PageQuery }
 import ./sale_report
 import ./stands
-import ./state { database, max_stands_per_sale, Sale, SaleStand, SaleStands, State }
+import ./state { Closing, database, max_stands_per_sale, Sale, SaleStand, SaleStands, State }
 import ./weighted { Acres }
 
 pub fn add_routes(edit router: http.Router<Text>) {
   router.write("PUT /sales/:sale", put_sale)
   router.write("DELETE /sales/:sale", remove_sale)
-  router.read("GET /sales", list_sales)
+  router.write("POST /sales/:sale/close", close_sale)
   router.read("GET /sales/:sale", show_sale)
 
-  // A sale may be as large as a stand, so its table gets the same limits.
+  // A sale may be as large as a stand, so its table gets the same limits. So does the list, which
+  // looks at each plot of each closed sale.
   router.with(stands.table_limits, group => {
+    group.read("GET /sales", list_sales)
     group.read("GET /sales/:sale/table", show_table)
     group.read("GET /sales/:sale/table.csv", download_table)
   })
@@ -27,12 +29,23 @@ pub fn add_routes(edit router: http.Router<Text>) {
 data SaleView { sale: Text, stands: List<SaleStand>, closed_at: Moment?, out_of_date: Bool }
 SaleView is Json { writes_null = true }
 
-fn view_of(name: Str, sale: Sale) -> SaleView {
-  SaleView { sale: name, stands: sale.stands, closed_at: none, out_of_date: false }
+fn view_of(state: State, name: Str, sale: Sale) -> SaleView {
+  SaleView {
+    sale: name,
+    stands: sale.stands,
+    closed_at: sale.closing?.closed_at,
+    out_of_date: sale_report.is_out_of_date(state, sale),
+  }
 }
 
 fn sale_named(state: State, name: Str) -> Sale {
   state.sales.get(name) else fail error.not_found("there's no such sale")
+}
+
+fn refuse_if_closed(state: State, name: Str) {
+  if state.sales.get(name)?.closing is not none {
+    fail error.conflict("that sale is closed", code: "sale_closed")
+  }
 }
 
 data SentStand { stand: Name, acres: Acres }
@@ -58,9 +71,10 @@ fn put_sale(caller: Staff<Text>, request: Request, sale: Str, sent: SentSale) ->
   )
   new_sale = sent.to_sale()
   database.write(request, caller, (state, _) => {
+    refuse_if_closed(state, name)
     status: u16 = if state.sales.has(name) { 200 } else { 201 }
     state.sales.put(name, new_sale)
-    http.json_of(status, view_of(name, new_sale))
+    http.json_of(status, view_of(state, name, new_sale))
   })
 }
 
@@ -68,19 +82,36 @@ fn remove_sale(caller: Staff<Text>, request: Request, sale: Name) -> Response {
   name = names.canonical(sale)
   database.write(request, caller, (state, _) => {
     _ = sale_named(state, name)
+    refuse_if_closed(state, name)
     state.sales.remove(name)
     http.empty(204)
   })
 }
 
+fn close_sale(caller: Staff<Text>, request: Request, sale: Name) -> Response {
+  name = names.canonical(sale)
+  database.write(request, caller, (state, tx) => {
+    close(edit state, name, tx.now)
+    http.json_of(200, view_of(state, name, sale_named(state, name)))
+  })
+}
+
+fn close(edit state: State, name: Str, now: Moment) {
+  sale = sale_named(state, name)
+  if sale.closing is not none { return }
+  closing = Closing { closed_at: now, stands: sale_report.cruised(state, sale.stands) }
+  state.sales.put(name, Sale { ..sale, closing })
+}
+
 fn show_sale(_: Staff<Text>, request: Request, sale: Name) -> SaleView {
   name = names.canonical(sale)
-  database.read(request, state => view_of(name, sale_named(state, name)))
+  database.read(request, state => view_of(state, name, sale_named(state, name)))
 }
 
 fn list_sales(_: Staff<Text>, request: Request, query: PageQuery) -> Page<SaleView> {
   database.read(request, state => {
-    page = state.sales.all().page(query.from, query.limit, (name, sale) => view_of(name, sale))
+    page =
+      state.sales.all().page(query.from, query.limit, (name, sale) => view_of(state, name, sale))
     Page { items: page.items, next: page.next }
   })
 }

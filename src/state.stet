@@ -56,7 +56,10 @@ pub type SaleStands = List<SaleStand>
 // A sale's stand, with the uploads that were its plots at one moment, in the order of the plots.
 pub data CruisedStand { stand: Text, acres: Acres, uploads: List<UploadId> }
 
-pub data Sale { stands: SaleStands }
+// A saved tally is never altered or removed, so these uploads always make the same table.
+pub data Closing { closed_at: Moment, stands: List<CruisedStand> }
+
+pub data Sale { stands: SaleStands, closing: Closing? = none }
 
 pub type State {
   pub devices: store.Table<Text, Device> = store.Table(),
@@ -97,7 +100,7 @@ pub State is saved_state.Stored {
   // This runs after every change, whichever route made it. If a rule is broken, nothing is saved.
   fn rules(before: State, after: State, edit tx: Tx) {
     // A new table won't compile until it's listed here.
-    State { devices: _, uploads, sales: _ } = after
+    State { devices: _, uploads, sales } = after
 
     uploads_are_fixed = uploads.all_changes(before.uploads, (_, old_row, new_row) => {
       was = old_row else return true
@@ -112,11 +115,15 @@ pub State is saved_state.Stored {
       new_row?.is_withdrawn != true or is_by_office(tx)
     })
 
+    closed_sales_are_fixed = sales.all_old_rows(before.sales, sale => sale.closing is none)
+
     kept_uploads = tx.keeps_rule("a saved upload can only be withdrawn", uploads_are_fixed)
     proved require kept_uploads
     kept_device = tx.keeps_rule("an upload is saved only with its device's key", saved_by_device)
     proved require kept_device
     kept_office = tx.keeps_rule("only the office withdraws an upload", withdrawn_by_office)
     proved require kept_office
+    kept_sales = tx.keeps_rule("a closed sale never changes", closed_sales_are_fixed)
+    proved require kept_sales
   }
 }

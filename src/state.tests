@@ -40,3 +40,38 @@ test "neither the office's role nor a device's name is enough to save an upload"
   role = each(0, office_role)
   expect not is_allowed(role, state => state.uploads.insert(("t1", 3), saved_plot(3)))
 }
+
+// Returns whether the rules let the office replace a sale with `after`, or remove it if that's
+// none.
+fn may_become(before: Sale, after: Sale?) -> Bool {
+  var old_state = State {}, new_state = State {}
+  old_state.sales.put("ridge", before)
+  new_state = copy old_state
+  if after is some(sale) {
+    new_state.sales.put("ridge", sale)
+  } else {
+    new_state.sales.remove("ridge")
+  }
+
+  var tx = saved_state.fake_tx("office", Moment.epoch(), office_role)
+  saved_state.run_rules(old_state, new_state, edit tx)
+  tx.broken_rule is none
+}
+
+fn closed_with(uploads: [UploadId], closed_at: Moment = Moment.epoch()) -> Sale {
+  Sale {
+    stands: [SaleStand { stand: "north", acres: 30 }],
+    closing: Closing { closed_at, stands: [CruisedStand { stand: "north", acres: 30, uploads }] },
+  }
+}
+
+test "an open sale can be closed or removed, and nobody can change one that's closed" {
+  closed = closed_with([("t1", 1)])
+  open = Sale { ..closed, closing: none }
+  expect may_become(open, closed) and may_become(open, none)
+
+  expect not may_become(closed, none) and not may_become(closed, open)
+  expect not may_become(closed, closed_with([("t1", 2)]))
+  expect not may_become(closed, closed_with([("t1", 1)], Moment.epoch() + 1s))
+  expect not may_become(closed, Sale { ..closed, stands: [SaleStand { stand: "north", acres: 1 }] })
+}
