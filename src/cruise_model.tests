@@ -137,7 +137,7 @@ pub fn expect_rows(rows: [ShownRow], plots: [Sent]) {
   expect rows.size == at
 }
 
-fn square_feet(trunk: Trunk) -> F64 { 3.141592653589793 * (trunk.inches / 24.0).powi(2) }
+pub fn square_feet(trunk: Trunk) -> F64 { 3.141592653589793 * (trunk.inches / 24.0).powi(2) }
 
 fn expect_figures(mean: F64, standard_error: F64?, by_plot: [F64]) {
   n = F64(by_plot.size)
@@ -160,4 +160,4 @@ pub fn ShownTable.sheet_lines(self) -> List<Text> {
   })
 }
 
-fn cell(figure: F64?) -> Text { figure.map(known => known.to_fixed(3)) else "" }
+pub fn cell(figure: F64?) -> Text { figure.map(known => known.to_fixed(3)) else "" }

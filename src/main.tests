@@ -11,7 +11,8 @@ import server/scenarios {
 }
 import server/two_worlds
 import server/verbs { Verbs }
-import ./cruise_model { Device, Model, Sent, ShownTable, Stand }
+import ./cruise_model { Device, Model, Number, Sent, ShownTable, Stand }
+import ./sale_model { Outcome, ShownSale }
 import ./spellings { Kind, Spelling }
 import ./state { PlotNumber, SavedUpload, Upload }
 import ./tally { Tally }
@@ -454,7 +455,10 @@ test "any run of uploads, resends and withdrawals matches a plain model" (
 }
 
 fn outcome_of(tablets: [TestClient], sent: Sent, in_other_case: Bool) -> (Int, Text?) {
-  reply = tablets[Int(sent.device)].post("/uploads", sent.body(in_other_case))
+  outcome_in(tablets[Int(sent.device)].post("/uploads", sent.body(in_other_case)))
+}
+
+fn outcome_in(reply: Reply) -> Outcome {
   (reply.status(), if reply.status() >= 400 { reply.text_at("error") } else { none })
 }
 
@@ -850,6 +854,84 @@ test "a plot that's replaced puts a closed sale out of date, but a resend or ano
     expect tablet.post("/uploads", upload_body(22, plot: 2, stand: "a")).status() == 201
     expect is_out_of_date(office, "ridge")
   })
+}
+
+type SaleAction =
+  | send(Sent)
+  | withdraw(Device, Number)
+  | put(sale_model.Stands)
+  | remove
+  | close
+  | lose_power
+
+type SaleActions = List<SaleAction> where it.size <= 12
+
+// Every run begins with a sale and two or three plots in each stand, so that most have errors.
+type FirstPlots = List<Sent> where 4 <= it.size <= 6
+
+test "any run of uploads, withdrawals and changes to a sale matches a plain model" (
+  first: FirstPlots,
+  stands: sale_model.Stands,
+  actions: SaleActions,
+) {
+  set_time_limit(5m)
+  with_server(() => {
+    office = log_in()
+    tablets = Device.all.map(device => add_tablet(office, device.path))
+    var model = Model {}, sale = sale_model.Sale {}
+    for i, drawn in first {
+      number = Number.all[i / 2]
+      sent = Sent {
+        ..drawn,
+        device: Device.all[i % 2],
+        sequence: number,
+        stand: Stand.all[i % 2],
+        plot: number,
+      }
+
+      expect outcome_of(tablets, sent, in_other_case: false) == model.upload(sent)
+    }
+
+    for action in [SaleAction.put(stands)] + actions {
+      match action {
+        :send(sent) => expect outcome_of(tablets, sent, in_other_case: false) == model.upload(sent)
+        :withdraw(device, sequence) => {
+          reply = office.delete("/devices/{device.path}/uploads/{sequence.value}")
+          expect reply.status() == model.withdraw(device, sequence)
+        }
+        :put(sent) => expect outcome_in(office.put("/sales/s", sent.body())) == sale.put(sent)
+        :remove => expect outcome_in(office.delete("/sales/s")) == sale.remove()
+        :close => expect outcome_in(office.post("/sales/s/close", "")) == sale.close(model)
+        :lose_power => {
+          power_loss()
+          start([])
+        }
+      }
+
+      expect_sale(office, sale, model)
+    }
+
+    for stand in Stand.all { expect_stand(office, stand, model.plots(stand)) }
+  })
+}
+
+fn expect_sale(office: TestClient, sale: sale_model.Sale, model: Model) {
+  view = office.get("/sales/s")
+  if sale.stands is none {
+    expect view.status() == 404
+  } else {
+    expect (view.json_at("closed_at") == "null") == (sale.at_closing is none)
+    expect view.json_at("out_of_date") == "{sale.is_out_of_date(model)}"
+  }
+
+  as_json = office.get("/sales/s/table")
+  as_sheet = office.get("/sales/s/table.csv")
+  for reply in [as_json, as_sheet] { expect outcome_in(reply) == sale.table_outcome(model) }
+  if as_json.status() != 200 { return }
+
+  shown = json.decode_strict<ShownSale>(as_json.body)
+  sale.expect_table(shown, model)
+  expect sheet_lines(as_sheet)[1..] == shown.sheet_lines()
 }
 
 test "only a tablet can upload, and it can't use the office's routes" {
