@@ -934,6 +934,49 @@ fn expect_sale(office: TestClient, sale: sale_model.Sale, model: Model) {
   expect sheet_lines(as_sheet)[1..] == shown.sheet_lines()
 }
 
+test "a sale that's closed amid other changes is fixed as it was at one moment" {
+  with_server(() => {
+    office = log_in()
+    tablet = add_tablet(office, "t1")
+    set_up_ridge(office, tablet)
+    replies = simulate(only: [], () => tasks.map_index(4, i => match i {
+      0 | 1 => office.post("/sales/ridge/close", "")
+      2 => office.put("/sales/ridge", sale_body([("a", "30"), ("b", "20")]))
+      else => tablet.post("/uploads", upload_body(4, plot: 4, stand: "a"))
+    }))
+
+    expect replies[0].text_at("closed_at") == replies[1].text_at("closed_at")
+    expect replies[0].json_at("stands") == replies[1].json_at("stands")
+    was_replaced = replies[2].status() == 200
+    expect was_replaced or is_refused(replies[2], "sale_closed")
+
+    shown = office.get("/sales/ridge/table")
+    expect shown.json_at("acres") == if was_replaced { "50.00" } else { "40.00" }
+    expect shown.int_at("plots") == if is_out_of_date(office, "ridge") { 5 } else { 6 }
+  })
+}
+
+// The second close saves nothing itself, so its 200 mustn't get ahead of the first one's save.
+test "whatever fails, a sale whose closing is acknowledged stays closed, with the same table" {
+  with_server(() => {
+    office = log_in()
+    tablet = add_tablet(office, "t1")
+    set_up_ridge(office, tablet)
+    reported = table_and_sheet(office, "ridge")
+    replies = simulate(() => tasks.map_index(2, _ => office.post("/sales/ridge/close", "")))
+
+    power_loss()
+    start([])
+    for reply in replies {
+      if reply.end is :status(200) { expect office.get("/sales/ridge").body == reply.body }
+    }
+
+    expect office.post("/sales/ridge/close", "").status() == 200
+    expect office.delete("/devices/t1/uploads/1").status() == 204
+    expect table_and_sheet(office, "ridge") == reported
+  })
+}
+
 test "only a tablet can upload, and it can't use the office's routes" {
   with_server(() => {
     office = log_in()
@@ -1020,6 +1063,26 @@ test "a tablet can't tell that a plot once had a tally that was withdrawn" {
     })
 
     expect one.post("/uploads", upload_body(7, plot: 1)).status() == 201
+  })
+}
+
+test "a tablet can't tell that its stand is in a sale, whether that's open or closed" {
+  two_worlds.run(with_server, worlds => {
+    office = log_in()
+    tablet = add_tablet(office, "t1")
+    cruise_north(tablet)
+    _ = worlds.secretly(owner: office, outsiders: [tablet, anonymous()], () => {
+      _ = office.put("/sales/open", sale_body([("north", "30"), ("south", "10")]))
+      _ = office.put("/sales/closed", sale_body([("north", "30")]))
+      office.post("/sales/closed/close", "")
+    })
+
+    expect tablet.post("/uploads", upload_body(4, plot: 4)).status() == 201
+    expect tablet.post("/uploads", upload_body(3, plot: 3, "[]")).status() == 200
+    expect tablet.post("/uploads", upload_body(5, plot: 1)).text_at("error") == "plot_taken"
+    expect office.delete("/devices/t1/uploads/1").status() == 204
+    expect tablet.post("/uploads", upload_body(5, plot: 1)).status() == 201
+    expect tablet.post("/uploads", upload_body(6, plot: 1, stand: "south")).status() == 201
   })
 }
 
