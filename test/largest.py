@@ -1,5 +1,5 @@
 #!/usr/bin/env python3
-"""Fills stands to their limits on the built server, kills it, and checks the tables afterward."""
+"""Fills stands and sales to their limits on the built server, kills it, and checks the tables afterward."""
 import csv
 import http.client
 import io
@@ -10,6 +10,7 @@ import statistics
 import subprocess
 import time
 from concurrent.futures import ThreadPoolExecutor
+from fractions import Fraction
 
 LOGIN = {"name": "office", "password": "tall timber sale"}
 MAX_PLOTS, MAX_TREES, MAX_TREES_PER_PLOT = 10_000, 100_000, 500
@@ -80,6 +81,110 @@ def check_stand(office, uploads):
     assert json.loads(call(office, "GET", f"/stands/{stand}/plots?limit=200"))["items"]
 
 
+def most_stands():
+    """The most stands that a sale may have, with long names and different numbers of plots, and the
+    most plots and trees between them. Returns each stand's acres and uploads."""
+    stands, sequence = {}, 3 * MAX_PLOTS
+    for n in range(100):
+        name, uploads = f"{n:064}", []
+        for plot in range(50 + n if n < 99 else 199):
+            count = 10 + ((-1) ** plot * (n % 10) if plot < 50 else 0)
+            trees = [(f"S{(n + i) % 7}", (400 + (plot * 37 + n * i * 911) % 4000) / 100)
+                     for i in range(count)]
+            uploads.append(upload(name, sequence, trees))
+            sequence += 1
+        stands[name] = (Fraction(1_000_000 - n * 9_973, 100), uploads)
+    return stands
+
+
+def put_sale(office, sale, acres_by_stand):
+    stands = [{"stand": stand, "acres": float(acres)} for stand, acres in acres_by_stand.items()]
+    call(office, "PUT", f"/sales/{sale}", {"stands": stands}, status=201)
+
+
+def table_and_sheet(office, sale):
+    began = time.monotonic()
+    both = [call(office, "GET", f"/sales/{sale}/{path}") for path in ["table", "table.csv"]]
+    print(f"sale {sale}: table and sheet in {time.monotonic() - began:.1f} s")
+    return both
+
+
+def check_sale_of_one_stand(office, stand):
+    put_sale(office, stand, {stand: 10_000})
+    call(office, "POST", f"/sales/{stand}/close")
+    table, sheet = table_and_sheet(office, stand)
+    rows = json.loads(table)["rows"]
+    own_rows = json.loads(call(office, "GET", f"/stands/{stand}/table"))["rows"]
+    assert len(rows) == len(own_rows) == sheet.count("\n") - 1
+    assert all(own.items() <= row.items() for own, row in zip(own_rows, rows))
+
+
+def check_refusal(office, sale, stands, code):
+    put_sale(office, sale, dict.fromkeys(stands, 1))
+    for method, path in [("GET", "table"), ("GET", "table.csv"), ("POST", "close")]:
+        assert json.loads(call(office, method, f"/sales/{sale}/{path}", status=409))["error"] == code
+    assert json.loads(call(office, "GET", f"/sales/{sale}"))["closed_at"] is None
+
+
+def rounded_root(square):
+    """The root of a fraction, to the nearest thousandth."""
+    return Fraction((math.isqrt(math.floor(4_000_000 * square)) + 1) // 2, 1000)
+
+
+def check_weighted_row(row, stands):
+    """Basal area has to be exact. With 9,900 degrees of freedom, t is 1.960."""
+    def weighted(amount):
+        mean = variance = 0
+        for acres, uploads in stands.values():
+            by_plot = [sum(amount(tree) for tree in each["trees"]
+                           if row["species"] in (None, tree["species"])) for each in uploads]
+            mean += acres / all_acres * statistics.mean(by_plot)
+            variance += (acres / all_acres) ** 2 * statistics.variance(by_plot) / len(by_plot)
+        return mean, variance
+
+    all_acres = sum(acres for acres, _ in stands.values())
+    mean, variance = weighted(lambda _: Fraction("33.61"))
+    assert row["basal_area_per_acre"] == rounded_root(mean ** 2)
+    assert row["basal_area_per_acre_se"] == rounded_root(variance)
+    assert row["total_basal_area"] == rounded_root((mean * all_acres) ** 2)
+    assert row["basal_area_error_percent"] == rounded_root(196 ** 2 * variance / mean ** 2)
+
+    mean, variance = weighted(lambda tree: 33.61 / (math.pi * (tree["diameter"] / 24) ** 2))
+    assert abs(row["trees_per_acre"] - mean) < 0.000501
+    assert abs(row["trees_per_acre_se"] - math.sqrt(variance)) < 0.000501
+    assert abs(row["total_trees"] - mean * all_acres) < 0.501
+    assert abs(row["trees_error_percent"] - 196 * math.sqrt(variance) / mean) < 0.000501
+
+
+def close_widest_sales(office, key):
+    """Closes a page of the widest sales, and returns the table and sheet that each has."""
+    stands = most_stands()
+    with ThreadPoolExecutor(16) as pool:
+        list(pool.map(lambda each: call(key, "POST", "/uploads", each, status=201),
+                      [each for _, uploads in stands.values() for each in uploads]))
+
+    for n in range(200):
+        put_sale(office, f"{n:03}", {stand: acres for stand, (acres, _) in stands.items()})
+    reported = table_and_sheet(office, "000")
+    table = json.loads(reported[0], parse_float=Fraction)
+    assert table["plots"] == MAX_PLOTS and table["rows"][-1]["trees_counted"] == MAX_TREES
+    for row in table["rows"]:
+        if row["diameter_class"] is None:
+            check_weighted_row(row, stands)
+
+    for n in range(200):
+        call(office, "POST", f"/sales/{n:03}/close")
+    began = time.monotonic()
+    listed, cursor = [], ""
+    while cursor is not None:  # A page of large items ends before its limit.
+        page = json.loads(call(office, "GET", f"/sales?limit=200&from={cursor}"))
+        listed, cursor = listed + page["items"], page["next"]
+    print(f"{len(listed)} closed sales listed in {time.monotonic() - began:.1f} s")
+    assert [sale["sale"] for sale in listed] == [f"{n:03}" for n in range(200)]
+    assert all(sale["closed_at"] and not sale["out_of_date"] for sale in listed)
+    return reported
+
+
 server = start()
 try:
     office = json.loads(call(None, "POST", "/login", LOGIN))["token"]
@@ -88,6 +193,7 @@ try:
     with ThreadPoolExecutor(16) as pool:
         for uploads in stands:
             list(pool.map(lambda each: call(key, "POST", "/uploads", each, status=201), uploads))
+    reported = close_widest_sales(office, key)
 
     server.kill()
     server.wait()
@@ -97,6 +203,18 @@ try:
         one_more = upload(uploads[0]["stand"], 2 * MAX_PLOTS, [("DF", 12)])
         assert "stand_full" in call(key, "POST", "/uploads", one_more, status=409)
         check_stand(office, uploads)
+        check_sale_of_one_stand(office, uploads[0]["stand"])
+
+    # A closed sale keeps its table, even once its stands have outgrown a sale's limits.
+    call(key, "POST", "/uploads", upload("0" * 64, 5 * MAX_PLOTS, [("DF", 12)]), status=201)
+    assert json.loads(call(office, "POST", "/sales/000/close"))["out_of_date"]
+    assert table_and_sheet(office, "000") == reported
+
+    call(key, "POST", "/uploads", upload("no-trees", 5 * MAX_PLOTS + 1, []), status=201)
+    call(key, "POST", "/uploads", upload("one-tree", 5 * MAX_PLOTS + 2, [("DF", 12)]), status=201)
+    check_refusal(office, "one-plot-over", ["plots", "no-trees"], "sale_too_large")
+    check_refusal(office, "one-tree-over", ["rows", "one-tree"], "sale_too_large")
+    check_refusal(office, "both", ["plots", "rows", "uncruised"], "stand_not_cruised")
 
     assert json.loads(call(office, "GET", "/stands?from=" + "z" * 20_000))["items"] == []
     server.terminate()
