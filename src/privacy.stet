@@ -38,3 +38,18 @@ pub fn other_tallies_change_no_reply(
   second = reply_to(edit other, id, upload, now)
   proof_only(identical(first, second))
 }
+
+// Whatever sales there are, an upload gets the same reply.
+pub fn sales_change_no_reply(
+  edit one: State,
+  edit other: State,
+  id: UploadId,
+  upload: Upload,
+  now: Moment,
+) -> ProofOnly<Bool> fails nothing {
+  claim if identical((old one).uploads, (old other).uploads) { result }
+
+  first = reply_to(edit one, id, upload, now)
+  second = reply_to(edit other, id, upload, now)
+  proof_only(identical(first, second))
+}

@@ -71,7 +71,7 @@ fn plot_of(state: State, id: UploadId) -> Int {
 
 spec fn plot_number(state: State, id: UploadId) -> Int { state.uploads.row(id)?.upload.plot else 0 }
 
-spec fn counts_in(state: State, id: UploadId, stand: Str) -> Bool {
+pub spec fn counts_in(state: State, id: UploadId, stand: Str) -> Bool {
   state.uploads.row(id) is some(saved) and saved.counts_in(stand)
 }
 
@@ -171,7 +171,7 @@ pub fn cells_of(row: TableRow, plots: Int) -> List<Text> {
   ]
 }
 
-spec fn is_line_for(cells: [Text], row: TableRow, plots: Int) -> Bool {
+pub spec fn is_line_for(cells: [Text], row: TableRow, plots: Int) -> Bool {
   cells.size == 8
     and cells[0] == (row.species else "All species")
     and cells[1].to_int() == row.diameter_class
@@ -184,7 +184,7 @@ spec fn is_line_for(cells: [Text], row: TableRow, plots: Int) -> Bool {
 }
 
 // A cell reads back as its figure, and is blank if there's none.
-spec fn shows(cell: Str, figure: Figure?) -> Bool {
+pub spec fn shows(cell: Str, figure: Figure?) -> Bool {
   if figure is none { cell == "" } else { Figure.read(cell) == figure }
 }
 

@@ -4,28 +4,35 @@ import error
 import format { Flat }
 import json { Json }
 import ./estimate { Figure }
-import ./report
+import ./report { counts_in }
 import ./sale_table { Row }
 import ./stand_table
-import ./state { CruisedStand, Sale, SaleStand, State }
+import ./state { CruisedStand, Sale, SaleStand, SaleStands, State, UploadId }
 import ./weighted { Acres, Area }
 
 const max_plots = 10_000
 const max_trees = 100_000
 
 // Returns each stand with the uploads that count in it now, or fails if they can't make a table.
-pub fn cruised(state: State, stands: [SaleStand]) -> List<CruisedStand> {
-  if stands.first_where(each => plots_in(state, each.stand) == 0) is some(bare) {
-    // A stand's name is plain, so it's safe in a message and in the log.
-    message = error.any_text("stand {bare.stand} has no plots")
-    fail error.conflict(message, code: "stand_not_cruised")
+pub fn cruised(state: State, stands: SaleStands) -> List<CruisedStand> {
+  claim if succeeds { is_cruise_of(result, state, stands) }
+
+  // No plot is counted in two stands.
+  claim if succeeds {
+    every at in 0..result.size {
+      every earlier in 0..at {
+        every id: UploadId {
+          not (result[at].uploads.has(id) and result[earlier].uploads.has(id))
+        }
+      }
+    }
   }
 
-  plots = stands.sum(each => plots_in(state, each.stand))
-  trees = stands.sum(each => state.uploads.sum_by(it => it.stand_trees, each.stand))
-  if plots > max_plots or trees > max_trees {
-    fail error.conflict("that sale has too many plots or trees", code: "sale_too_large")
-  }
+  check_sizes(stands.map(each => StandSize {
+    stand: each.stand,
+    plots: plots_in(state, each.stand),
+    trees: state.uploads.sum_by(it => it.stand_trees, each.stand),
+  }))
 
   stands.map(each => CruisedStand {
     stand: each.stand,
@@ -34,11 +41,50 @@ pub fn cruised(state: State, stands: [SaleStand]) -> List<CruisedStand> {
   })
 }
 
+// Each stand keeps its acres, and has its uploads that aren't withdrawn, each once, and no others.
+pub spec fn is_cruise_of(found: [CruisedStand], state: State, stands: [SaleStand]) -> Bool {
+  found.size == stands.size and every at, each in stands {
+    found[at].stand == each.stand
+      and found[at].acres == each.acres
+      and found[at].uploads.all_distinct(id => id)
+      and is_current(found[at], state)
+  }
+}
+
+spec fn is_current(cruise: CruisedStand, state: State) -> Bool {
+  every id: UploadId { cruise.uploads.has(id) == counts_in(state, id, cruise.stand) }
+}
+
+data StandSize { stand: Text, plots: Int, trees: Int }
+
+fn check_sizes(sizes: [StandSize]) {
+  claim succeeds
+    == (sizes.all(each => each.plots != 0)
+      and sizes.sum(each => each.plots) <= 10_000
+      and sizes.sum(each => each.trees) <= 100_000)
+
+  if sizes.first_where(each => each.plots == 0) is some(bare) {
+    // A stand's name is plain, so it's safe in a message and in the log.
+    message = error.any_text("stand {bare.stand} has no plots")
+    fail error.conflict(message, code: "stand_not_cruised")
+  }
+
+  if sizes.sum(each => each.plots) > max_plots or sizes.sum(each => each.trees) > max_trees {
+    fail error.conflict("that sale has too many plots or trees", code: "sale_too_large")
+  }
+}
+
 fn plots_in(state: State, stand: Text) -> Int {
   state.uploads.count_by(it => it.stand_trees, stand)
 }
 
 pub fn is_out_of_date(state: State, sale: Sale) -> Bool {
+  // An open sale never is, and a closed one is whenever its stands' uploads have changed.
+  claim if sale.closing is none { not result }
+  claim if sale.closing is some(closing) and not result {
+    every each in closing.stands { is_current(each, state) }
+  }
+
   closing = sale.closing else return false
 
   // Counting first keeps this quick, however much the stands have grown.
@@ -89,11 +135,22 @@ fn table_row(row: Row) -> TableRow {
 
 pub fn table_of(state: State, name: Str, sale: Sale) -> Table {
   stands = sale.closing?.stands else cruised(state, sale.stands)
-  tallied = stands.map(each => sale_table.Stand {
+  table_from(name, stands, tallied_in(state, stands))
+}
+
+fn tallied_in(state: State, stands: [CruisedStand]) -> List<sale_table.Stand> {
+  claim result.size == stands.size
+  claim every at, each in stands {
+    result[at].acres == each.acres and result[at].plots == report.tallies_of(state, each.uploads)
+  }
+
+  stands.map(each => sale_table.Stand {
     acres: each.acres,
     plots: report.tallies_of(state, each.uploads),
   })
+}
 
+fn table_from(name: Str, stands: [CruisedStand], tallied: [sale_table.Stand]) -> Table {
   Table {
     sale: name,
     acres: sale_table.acres_of(tallied),
@@ -104,6 +161,20 @@ pub fn table_of(state: State, name: Str, sale: Sale) -> Table {
       plots: each.uploads.size,
     }),
     rows: sale_table.rows(tallied).map(table_row),
+  }
+}
+
+// Proves that a closed sale has the same table in any later state. State.rules keeps the sale as it
+// is, and each saved upload too, but for its being withdrawn. Nothing calls this.
+pub fn closed_table_never_changes(then: State, later: State, name: Str, sale: Sale) -> Bool {
+  claim if sale.closing is not none and keeps_uploads(then, later) { succeeds and result }
+
+  table_of(then, name, sale) == table_of(later, name, sale)
+}
+
+spec fn keeps_uploads(then: State, later: State) -> Bool {
+  every id: UploadId {
+    if then.uploads.row(id) is some(saved) { later.uploads.row(id)?.upload == saved.upload }
   }
 }
 
@@ -119,6 +190,17 @@ const headings: List<Text> = report.headings.map(heading => heading.replace("in 
   ]
 
 pub fn sheet_of(found: Table) -> csv.Writer {
+  // Under its headings, it has a line for each row, in order.
+  claim csv.Writer.write_row.calls.size == found.rows.size + 1
+  claim before csv.Writer.write_row(_, cells) {
+    line = csv.Writer.write_row.calls.size
+    if line == 0 {
+      cells == headings
+    } else {
+      line <= found.rows.size and is_line_for(cells, found.rows[line - 1], found.plots, found.acres)
+    }
+  }
+
   var sheet = csv.Writer.for_people(',', [:words])
   sheet.write_row(headings)
   for row in found.rows { sheet.write_row(cells_of(row, found.plots, found.acres)) }
@@ -127,6 +209,8 @@ pub fn sheet_of(found: Table) -> csv.Writer {
 }
 
 fn cells_of(row: TableRow, plots: Int, acres: Area) -> List<Text> {
+  claim is_line_for(result, row, plots, acres)
+
   report.cells_of(row.per_acre.value, plots) + [
     "{acres}",
     "{row.total_trees}",
@@ -134,4 +218,14 @@ fn cells_of(row: TableRow, plots: Int, acres: Area) -> List<Text> {
     report.blank_if_none(row.trees_error_percent),
     report.blank_if_none(row.basal_area_error_percent),
   ]
+}
+
+spec fn is_line_for(cells: [Text], row: TableRow, plots: Int, acres: Area) -> Bool {
+  cells.size == 13
+    and report.is_line_for(cells[..8], row.per_acre.value, plots)
+    and Area.read(cells[8]) == acres
+    and cells[9].to_int() == row.total_trees
+    and report.shows(cells[10], row.total_basal_area)
+    and report.shows(cells[11], row.trees_error_percent)
+    and report.shows(cells[12], row.basal_area_error_percent)
 }

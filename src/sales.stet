@@ -97,6 +97,21 @@ fn close_sale(caller: Staff<Text>, request: Request, sale: Name) -> Response {
 }
 
 fn close(edit state: State, name: Str, now: Moment) {
+  spec before = (old state).sales.row(name)
+  claim if before?.closing is not none { succeeds }
+  claim if fails or before?.closing is not none { identical(state, old state) }
+
+  // An open sale is closed with the uploads that count at that moment.
+  claim if succeeds and before is some(sale) and sale.closing is none {
+    state.sales.row(name) is some(closed)
+      and closed.stands == sale.stands
+      and closed.closing is some(closing)
+      and closing.closed_at == now
+      and sale_report.is_cruise_of(closing.stands, old state, sale.stands)
+  }
+
+  claim identical(state.uploads, (old state).uploads)
+
   sale = sale_named(state, name)
   if sale.closing is not none { return }
   closing = Closing { closed_at: now, stands: sale_report.cruised(state, sale.stands) }
