@@ -96,12 +96,12 @@ pub spec fn is_exact_estimate_of(found: Estimate, amounts: [Int]) -> Bool {
 }
 
 // Whether top / bottom is from `whole` - 1/2 up to, but not including, `whole` + 1/2.
-spec fn is_nearest(whole: Int, top: Int, bottom: Int) -> Bool {
+pub spec fn is_nearest(whole: Int, top: Int, bottom: Int) -> Bool {
   (2 * whole - 1) * bottom <= 2 * top < (2 * whole + 1) * bottom
 }
 
 // The same of the square root of top / bottom.
-spec fn is_nearest_root(whole: Int, top: Int, bottom: Int) -> Bool {
+pub spec fn is_nearest_root(whole: Int, top: Int, bottom: Int) -> Bool {
   whole >= 0
     and (whole == 0 or (2 * whole - 1) * (2 * whole - 1) * bottom <= 4 * top)
     and 4 * top < (2 * whole + 1) * (2 * whole + 1) * bottom

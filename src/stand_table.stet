@@ -44,7 +44,7 @@ pub fn rows(plots: [Tally]) -> List<Row> {
   table_rows
 }
 
-spec fn tallied(plots: [Tally], group: Group) -> Int { plots.sum(plot => plot.count_in(group)) }
+pub spec fn tallied(plots: [Tally], group: Group) -> Int { plots.sum(plot => plot.count_in(group)) }
 
 pub spec fn has_right_figures(row: Row, plots: [Tally]) -> Bool {
   is_estimate_of(row.trees_per_acre, trees_per_acre_by_plot(plots, row.group))
@@ -102,7 +102,7 @@ fn add_plot(edit found: Map<Group, List<Share>>, shares: Map<Group, Share>) {
   for group, share in shares { found.get_or_insert(group, []).push(share) }
 }
 
-spec fn counted(found: Map<Group, List<Share>>, group: Group) -> Int {
+pub spec fn counted(found: Map<Group, List<Share>>, group: Group) -> Int {
   if found.get(group) is some(shares) { shares.sum(share => share.count) } else { 0 }
 }
 

@@ -17,11 +17,19 @@ pub data Whole { acres: Area, t: Figure? }
 
 pub data Figures<Total> { per_acre: Estimate, total: Total, error_percent: Figure? }
 
+// There's no error percent without a standard error.
+pub spec fn has_errors<Total: Copy>(figures: Figures<Total>, is_expected: Bool) -> Bool {
+  (figures.per_acre.standard_error is not none) == is_expected
+    and (is_expected or figures.error_percent is none)
+}
+
 // Pi cancels out of an error percent, so it can end in exactly half a thousandth, as 79.4125 does.
 // Floating point may leave it just under that, but by less than this.
 const tie_margin = 1e-10
 
 pub fn trees(parts: [Part], whole: Whole) -> Figures<Int> {
+  claim has_errors(result, whole.t is not none)
+
   mean = parts.sum(part => weight(part, whole) * estimate.average(trees_by_plot(part), part.plots))
   total = (mean * F64(whole.acres)).round().to_int() else panic("a sale has under 10^18 trees")
   t = whole.t else return Figures {
@@ -54,9 +62,9 @@ fn trees_by_plot(part: Part) -> List<F64> { part.shares.map(share => share.trees
 // These are exact until they're rounded, as a stand's are. Acres and basal areas are in hundredths,
 // so their products are in ten-thousandths of a square foot, and a Figure is in thousandths.
 pub fn basal_area(parts: [Part], whole: Whole) -> Figures<Figure> {
-  var sum = Fraction(0)
-  for part in parts { sum = sum.plus(stand_total(part)) }
+  claim has_errors(result, whole.t is not none)
 
+  sum = fraction.sum(parts.map(stand_total))
   per_acre = Fraction(10, whole.acres.units)
   mean = Figure.units(sum.times(per_acre).nearest())
   total = Figure.units(sum.times(Fraction(1, 10)).nearest())
@@ -66,9 +74,7 @@ pub fn basal_area(parts: [Part], whole: Whole) -> Figures<Figure> {
     error_percent: none,
   }
 
-  var variance = Fraction(0)
-  for part in parts { variance = variance.plus(variance_of_stand_total(part)) }
-
+  variance = fraction.sum(parts.map(variance_of_stand_total))
   percent = Fraction(100 * t.units).over(sum)
   Figures {
     per_acre: Estimate { mean, standard_error: root_times(variance, per_acre) },
