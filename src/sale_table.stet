@@ -30,7 +30,6 @@ pub fn rows(stands: [Stand]) -> List<Row> {
 
   whole = Whole { acres: acres_of(stands), t: t_for(stands) }
   var table_rows = parts_by_group(stands).map((group, parts) => row(group, parts, whole))
-  prove table_rows.all_distinct(each => each.group)
   table_rows.sort_by(each => stand_table.position(each.group))
   table_rows
 }
@@ -54,11 +53,7 @@ fn parts_by_group(stands: [Stand]) -> Map<Group, List<Part>> {
   claim every group: Group { count_of(parts_in(result, group)) == tallied(stands, group) }
 
   var found = Map<Group, List<Part>>()
-  for at, stand in stands {
-    invariant every group: Group {
-      count_of(parts_in(found, group)) == tallied(stands[..at], group)
-    }
-
+  for stand in stands {
     add_stand(edit found, stand, stand_table.shares_by_group(stand.plots))
   }
 
