@@ -86,7 +86,7 @@
   trees.
 - A sale's figures are worked from unrounded ones and rounded once, total trees to a whole number and
   the rest as a stand's are. A trees error percent that's within a ten-billionth of a tie counts as
-  one.
+  one. Total trees come from floating point, so only about their first 13 digits can be relied on.
 - A sale's table gets 409 `stand_not_cruised` if a stand has no plots, and the message names the first
   by name. Otherwise, over 10,000 plots or 100,000 trees in all gets 409 `sale_too_large`. Closing is
   refused in the same way, and the sale stays open.

@@ -2,7 +2,8 @@
 
 An HTTP service for a timber cruise. Field tablets upload the tallies of their prism plots, as many
 times as they like. The office downloads a stand table: trees and basal area per acre by species and
-two-inch diameter class, with standard errors across plots.
+two-inch diameter class, with standard errors across plots. It can combine several stands into a
+timber sale, and close the sale to fix the figures that bidders get.
 
 ## Running it
 
@@ -67,7 +68,8 @@ Log in, give a tablet its key, upload two plots and download the table:
 | `POST /sales/:sale/close` | Fixes the table and the sheet for good. A PUT or a DELETE then gets 409 `sale_closed`, so an amended report is a new sale. The sale is `out_of_date` while other uploads count in its stands than did at closing |
 
 A list has `items` and `next`. Pass `next` as `?from=` for the next page, and `?limit=` for up to 200
-items. `GET /healthz` is open to anyone. NOTES.md has the limits and the smaller rules.
+items. A page of large items may have fewer. `GET /healthz` is open to anyone. NOTES.md has the limits
+and the smaller rules.
 
 ## Limits to plan for
 
@@ -80,7 +82,7 @@ items. `GET /healthz` is open to anyone. NOTES.md has the limits and the smaller
 - **Tallies stay in memory for good,** even withdrawn ones. Within its quotas, one tablet that sends
   the longest species can store about 700 MB. Once three quarters of the server's memory (STET_MEMORY,
   or the machine's) is in use, every tablet's new uploads get 507. One tablet can do that to a server
-  with 256 MB.
+  with 256 MB. A closed sale stays in memory too, as a list of its uploads.
 
 ## What's proved, and what isn't
 
@@ -122,6 +124,23 @@ Proved of uploads:
   of the four refusals. A tablet's highest sequence number is the highest of its own. These two
   proofs stop short of the handlers, and say nothing of how long a reply takes.
 
+Proved of sales:
+- No route changes, reopens or removes a closed sale. Its table, and so its sheet, is the same
+  whatever is uploaded or withdrawn later. That's about one release: NOTES.md says what a later one
+  has to keep.
+- The uploads that are gathered for an open sale's table, or fixed at closing, are those of its
+  stands that aren't withdrawn, each once, with each stand's acres. Closing again, or being refused,
+  changes nothing.
+- Given each stand's numbers of plots and trees, a sale is refused just when a stand has no plots or
+  they're over the limits. Getting those numbers, and which refusal it is, are only tested.
+- A sale's rows have one for each species and class that has a tree, and for each of their totals,
+  and each counts just its own trees. They have no standard errors or error percents if a stand has a
+  single plot, and otherwise have all of their standard errors. The figures' values are only tested.
+- The sheet's writer is given a line for each row, whose cells read back as the same figures.
+- An open sale is never out of date, and a closed one is whenever other uploads count in its stands.
+  That it isn't otherwise is only tested.
+- The reply to an upload is the same whatever sales there are. This stops short of the handler too.
+
 Checked at run time: the ranges of what's uploaded, and, on every change, that no plot has two
 tallies that count. The proved rules about what a route may save are checked on every change too.
 
@@ -140,5 +159,12 @@ Only tested:
 - That an acknowledged tally, withdrawal or revocation outlasts crashes, power loss and a bad disk,
   and that uploads which race or are cut off count once.
 - That logins and keys let in the right callers, and that a revoked key stops working.
-- Stands that are at their limits, on the built server (test/largest.py). A device's quotas are
-  tried only with small limits.
+- A sale's figures, against a plain model in drawn runs through the routes, and against exact
+  fractions for the basal area of a sale of 100 stands. That includes that stands are weighed by acres
+  alone, that a sale of one stand has that stand's figures, and that ties round up. Student's t is
+  compared with separately worked values for every size of sale.
+- That a closing outlasts crashes, power loss and a bad disk, and takes one moment's stands and
+  uploads when requests race. That a tablet gets the same replies from the whole server with and
+  without sales, as long as memory and the disk have room.
+- Stands and sales that are at their limits, on the built server (test/largest.py). A device's
+  quotas are tried only with small limits.
