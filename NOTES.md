@@ -1,11 +1,9 @@
 # Notes
 
 ## Open questions about the spec
-- **Should a closed sale keep its figures if a later release changes how a table is worked out?**
-  Closing saves which tallies counted, and the table is worked out from those each time, since the
-  longest table is too large to save in one change. So a release that changes the arithmetic, the
-  classes, the spelling of species or the sheet has to keep today's for sales that are closed. The
-  alternative is to save the table itself, and refuse to close a sale with a very long one.
+- **Should a closed sale be `out_of_date` once the aliases have changed?** It keeps the aliases that
+  it was closed with, since its table never changes (rule 11). `out_of_date` is still about uploads
+  alone, so nothing tells the office that a new sale of the same stands would have other rows.
 
 ## Rules that must always hold
 1. Each counted tree stands for the factor divided by its own basal area, in trees per acre. So on
@@ -21,11 +19,16 @@
    stand is full. README.md says what it can work out from those.
 10. A stand's JSON and its sheet show the same figures and the same blanks, from just that stand's
     plots that aren't withdrawn.
-11. Once a sale is closed, its table and sheet never change, whatever is uploaded or withdrawn, and
-    across restarts.
+11. Once a sale is closed, its table and sheet never change, whatever is uploaded or withdrawn,
+    whatever becomes of the aliases, and across restarts and releases. So a release that changes the
+    arithmetic, the classes, the spelling of species or the sheet keeps the old for closed sales.
 12. A sale counts each of its plots once, and weighs stands by acres alone. A sale of one stand has
     that stand's figures per acre.
 13. Sales make no difference to any tablet's replies.
+14. A species and its codes get the figures that they'd have had if the crews had all written that
+    species.
+15. Aliases lose no tree and count none twice, so the rows for all species are the same with and
+    without them.
 
 ## Other rules
 - There's one office, and its account can use every office route. Starting the server with another
@@ -54,7 +57,7 @@
   are ignored, and it's shown in capitals. A table also leaves out characters that can't be seen, and
   takes any run of spaces or line breaks as one space. The list of plots shows those as they came.
 - There's no list of species, so `DF` and `D F`, `12` and `012`, or a Latin and a Cyrillic `C` get
-  separate rows, with no warning.
+  separate rows, with no warning, unless the office makes one an alias of the other.
 - The sheet puts a ' before a species that a spreadsheet would run or turn into a number, such as `=A`
   or `012`.
 - A diameter is in inches, above 0 and up to 500. A factor is in square feet per acre, above 0 and up
@@ -95,3 +98,15 @@
 - A closed sale is `out_of_date` just while the uploads that count in its stands differ from those
   that counted at closing. A tally that's withdrawn and sent again under a new sequence number is a
   different upload, even if it has the same trees.
+
+### Aliases
+- There's one list for all stands, of up to 100 entries. No code comes twice, or is the species of any
+  entry, including its own. A PUT of anything else gets 400, and the list stays as it was.
+- A code or a species is any text that an upload may have as a species, and needn't be in any tally.
+  Both are compared and shown as a table spells species, and the list is in a table's order of codes.
+  The 60 characters are counted as they're sent, though capitals can be longer, as `SS` is for `ß`.
+- In tables and sheets, a tree that was tallied under a code counts as that code's species, whenever
+  it was uploaded, for as long as the code is in the list. The list of plots shows what the crew sent,
+  and a resend is compared with that.
+- A closed sale keeps the aliases that there were at its closing. One that was closed before there
+  were any has none.
