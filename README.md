@@ -66,8 +66,10 @@ Log in, give a tablet its key, upload two plots and download the table:
 | `GET /sales/:sale/table` | A stand table over the sale's stands, weighed by their acres. Each row adds totals for the whole sale, and sampling errors as percents at 95%. A 409 has the `error` `stand_not_cruised` or `sale_too_large` |
 | `GET /sales/:sale/table.csv` | The same as a sheet |
 | `POST /sales/:sale/close` | Fixes the table and the sheet for good. A PUT or a DELETE then gets 409 `sale_closed`, so an amended report is a new sale. The sale is `out_of_date` while other uploads count in its stands than did at closing |
+| `PUT /species/aliases` | Takes `{"aliases": [{"code": "PSME", "species": "DF"}]}`, and replaces the whole list of which codes stand for which species. An empty list clears it |
+| `GET /species/aliases` | That list, in one piece and in the same form |
 
-A list has `items` and `next`. Pass `next` as `?from=` for the next page, and `?limit=` for up to 200
+Any other list has `items` and `next`. Pass `next` as `?from=` for the next page, and `?limit=` for up to 200
 items. A page of large items may have fewer. `GET /healthz` is open to anyone. NOTES.md has the limits
 and the smaller rules.
 

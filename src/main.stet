@@ -10,6 +10,7 @@ import server/http
 import server/members
 import server/saved_state
 import ./accounts
+import ./aliases
 import ./devices
 import ./privacy
 import ./sales
@@ -28,6 +29,7 @@ fn add_routes(edit router: http.Router<Text>) {
   uploads.add_routes(edit router)
   stands.add_routes(edit router)
   sales.add_routes(edit router)
+  aliases.add_routes(edit router)
   router.health("/healthz", () => true)
 }
 

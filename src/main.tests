@@ -977,6 +977,90 @@ test "whatever fails, a sale whose closing is acknowledged stays closed, with th
   })
 }
 
+// Each code comes with its species.
+fn aliases_body(aliases: [(Text, Text)]) -> Text {
+  items = aliases.map(((code, species)) => {
+    json.object().put("code", code).put("species", species).finish()
+  })
+
+  "\{\"aliases\":[{items.join(",")}]}"
+}
+
+fn put_aliases(office: TestClient, aliases: [(Text, Text)]) -> Reply {
+  office.put("/species/aliases", aliases_body(aliases))
+}
+
+const no_aliases = `{"aliases":[]}`
+const fir_codes: List<(Text, Text)> = [(" psme", "df"), ("202", "DF")]
+const fir_codes_shown = `{"aliases":[{"code":"202","species":"DF"},{"code":"PSME","species":"DF"}]}`
+
+test "the list of aliases starts empty, is replaced whole, and outlasts a power loss" {
+  with_server(() => {
+    office = log_in()
+    expect office.get("/species/aliases").body == no_aliases
+    saved = put_aliases(office, fir_codes)
+    expect saved.status() == 200 and saved.body == fir_codes_shown
+
+    power_loss()
+    start([])
+    expect office.get("/species/aliases").body == fir_codes_shown
+
+    replaced = put_aliases(office, [("tshe", "western  hemlock")])
+    expect replaced.status() == 200
+    expect replaced.body == `{"aliases":[{"code":"TSHE","species":"WESTERN HEMLOCK"}]}`
+    expect office.get("/species/aliases").body == replaced.body
+
+    cleared = put_aliases(office, [])
+    expect cleared.status() == 200 and cleared.body == no_aliases
+    expect office.get("/species/aliases").body == no_aliases
+  })
+}
+
+test "a bad list of aliases is refused whole" {
+  with_server(() => {
+    office = log_in()
+    _ = put_aliases(office, fir_codes)
+    many = List.filled_by<(Text, Text)>(101, i => ("c{i}", "DF"))
+    for body in [
+      aliases_body([("PSME", "DF"), ("psme", "DF")]),
+      aliases_body([("red oak", "RO"), ("A", "B"), ("red\u{a0} oak\u{200b}", "QURU")]),
+      aliases_body([("df", "DF")]),
+      aliases_body([("202", "PSME"), ("PSME", "DF")]),
+      aliases_body([("PSME", "DF"), ("202", "PSME")]),
+      aliases_body([("A", "B"), ("B", "A")]),
+      aliases_body([(" ", "DF")]),
+      aliases_body([("PSME", "\u{200b}")]),
+      aliases_body([("PSME", "x".repeat(61))]),
+      aliases_body([("x".repeat(61), "DF")]),
+      aliases_body(many),
+      `{"aliases":[{"code":"PSME"}]}`,
+      `{"aliases":null}`,
+      "\{}",
+    ] {
+      expect office.put("/species/aliases", body).status() == 400
+      expect office.get("/species/aliases").body == fir_codes_shown
+    }
+
+    expect put_aliases(office, many[..100]).int_at("aliases.size") == 100
+  })
+}
+
+test "the longest list of aliases fits, even if it's escaped or its capitals are longer" {
+  with_server(() => {
+    office = log_in()
+    longest =
+      List.filled_by<(Text, Text)>(100, i => ("🌲".repeat(58) + i.zero_pad(2), "🌲".repeat(60)))
+    escaped = aliases_body(longest).replace("🌲", `\ud83c\udf32`)
+    expect office.put("/species/aliases", escaped).status() == 200
+    expect office.get("/species/aliases").body == aliases_body(longest)
+
+    expect put_aliases(office, [("ß".repeat(60), "ash")]).status() == 200
+    power_loss()
+    start([])
+    expect office.get("/species/aliases").body == aliases_body([("S".repeat(120), "ASH")])
+  })
+}
+
 test "only a tablet can upload, and it can't use the office's routes" {
   with_server(() => {
     office = log_in()
@@ -1003,6 +1087,8 @@ test "only a tablet can upload, and it can't use the office's routes" {
       ("PUT", "/sales/ridge"),
       ("POST", "/sales/ridge/close"),
       ("DELETE", "/sales/ridge"),
+      ("GET", "/species/aliases"),
+      ("PUT", "/species/aliases"),
     ] {
       expect anonymous().call(method, path, "").status() == 401
       expect tablet.call(method, path, "").status() == 401

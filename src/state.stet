@@ -44,6 +44,19 @@ pub UploadIndexes is store.Indexes<UploadId, SavedUpload> {
   }
 }
 
+// A tree that was tallied under `code` counts as `species`. Both are spelled as in a table.
+pub data Alias { code: Text, species: Text }
+
+pub const max_aliases = 100
+
+// They're in the order of their codes. No code comes twice, or is the species of any of them.
+pub type Aliases = List<Alias>
+  where it.size <= max_aliases
+    and (every at in 1..it.size { it[at - 1].code < it[at].code })
+    and every one in it {
+      every other in it { one.code != other.species }
+    }
+
 pub data SaleStand { stand: Text, acres: Acres }
 
 pub const max_stands_per_sale = 100
@@ -65,9 +78,17 @@ pub type State {
   pub devices: store.Table<Text, Device> = store.Table(),
   pub uploads: store.Table<UploadId, SavedUpload, store.InMemory, UploadIndexes> = store.Table(),
   pub sales: store.Table<Text, Sale> = store.Table(),
+  // This has one row at most. As a plain field, the list would be copied for each upload.
+  pub alias_lists: store.Table<Text, Aliases> = store.Table(),
 }
 
 pub State is store.Tables
+
+const for_all_stands: Text = "all"
+
+pub fn State.aliases(self) -> Aliases { @alias_lists.get(for_all_stands) else [] }
+
+pub fn State.set_aliases(edit self, aliases: Aliases) { @alias_lists.put(for_all_stands, aliases) }
 
 pub fn State.highest_sequence(self, device: Text) -> Sequence? {
   // It depends on that device's uploads alone.
@@ -100,7 +121,7 @@ pub State is saved_state.Stored {
   // This runs after every change, whichever route made it. If a rule is broken, nothing is saved.
   fn rules(before: State, after: State, edit tx: Tx) {
     // A new table won't compile until it's listed here.
-    State { devices: _, uploads, sales } = after
+    State { devices: _, uploads, sales, alias_lists: _ } = after
 
     uploads_are_fixed = uploads.all_changes(before.uploads, (_, old_row, new_row) => {
       was = old_row else return true

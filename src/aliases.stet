@@ -1,0 +1,48 @@
+// The office's routes for saying which codes stand for which species.
+import error
+import json { Json }
+import server/http { Request, Response, Staff }
+import server/verbs { Verbs }
+import ./species { Species }
+import ./state { Alias, Aliases, database, max_aliases }
+
+pub fn add_routes(edit router: http.Router<Text>) {
+  router.read("GET /species/aliases", show_aliases)
+
+  // The body fits the most aliases with the longest names, even if each character is escaped.
+  router.with(http.Options { max_body: 256 << 10 }, group => {
+    group.write("PUT /species/aliases", put_aliases)
+  })
+}
+
+data AliasView { code: Text, species: Text }
+data ListView is Json { aliases: List<AliasView> }
+
+fn view_of(aliases: Aliases) -> ListView {
+  ListView { aliases: aliases.map(each => AliasView { code: each.code, species: each.species }) }
+}
+
+fn show_aliases(_: Staff<Text>) -> ListView { view_of(database.state().aliases()) }
+
+data SentAlias { code: Species, species: Species }
+
+type SentAliases = List<SentAlias> where it.size <= max_aliases
+
+data SentList is Json { aliases: SentAliases }
+
+fn SentList.to_aliases(self) -> Aliases {
+  named = @aliases.map(sent => Alias { code: spelled(sent.code), species: spelled(sent.species) })
+  in_order = Aliases.of(named.sorted_by(each => each.code))
+  error.check_field("aliases", in_order, "can't have a code twice, or one that's also a species")
+}
+
+// An upload's species is spelled once to be saved and again for a table, and so is this.
+fn spelled(typed: Species) -> Text { species.in_table(species.canonical(typed)) }
+
+fn put_aliases(caller: Staff<Text>, request: Request, sent: SentList) -> Response {
+  aliases = sent.to_aliases()
+  database.write(request, caller, (state, _) => {
+    state.set_aliases(aliases)
+    http.json_of(200, view_of(aliases))
+  })
+}
