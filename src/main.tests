@@ -665,12 +665,15 @@ test "the office pages through sales by name" {
   })
 }
 
-// Each plot is a list of species, where a DF is 12 inches and a WH is 20. Plots are numbered from
-// `first`, and have those sequence numbers too.
+// Each plot is a list of species. A WH is 20 inches and any other is 12, unless it's written with
+// its diameter, as in "DF:16". Plots are numbered from `first`, and have those sequence numbers
+// too.
 fn cruise(tablet: TestClient, stand: Str, factor: Str, first: Int, plots: [Str]) {
   for i, plot in plots {
-    trees = plot.words().map(species => {
-      "\{\"species\":\"{species}\",\"diameter\":{if species == "WH" { 20 } else { 12 }}}"
+    trees = plot.words().map(tree => {
+      (species, given) = tree.cut(':')
+      inches = given else if species == "WH" { "20" } else { "12" }
+      "\{\"species\":\"{species}\",\"diameter\":{inches}}"
     })
 
     body = upload_body(first + i, plot: first + i, "[{trees.join(",")}]", stand)
@@ -1058,6 +1061,136 @@ test "the longest list of aliases fits, even if it's escaped or its capitals are
     power_loss()
     start([])
     expect office.get("/species/aliases").body == aliases_body([("S".repeat(120), "ASH")])
+  })
+}
+
+fn cruise_m(tablet: TestClient) {
+  cruise(tablet, "m", factor: "20", first: 1, ["DF DF", "DF WH", "PSME PSME", "202 PSME:16"])
+}
+
+fn set_up_creek(office: TestClient, tablet: TestClient) {
+  cruise(tablet, "n", factor: "40", first: 11, ["Psme DF", "PSME TSHE:20"])
+  expect office.put("/sales/creek", sale_body([("m", "30"), ("n", "10")])).status() == 201
+}
+
+fn stand_table_and_sheet(office: TestClient, stand: Str) -> (Text, Text) {
+  (office.get("/stands/{stand}/table").body, office.get("/stands/{stand}/table.csv").body)
+}
+
+// Returns a line for each row of a stand's table, which its JSON and its sheet have to agree on.
+fn stand_lines(office: TestClient, stand: Str) -> List<Text> {
+  lines = json.decode_strict<ShownTable>(office.get("/stands/{stand}/table").body).sheet_lines()
+  expect sheet_lines(office.get("/stands/{stand}/table.csv"))[1..] == lines
+  lines
+}
+
+fn sale_lines(office: TestClient, sale: Str) -> List<Text> {
+  lines = json.decode_strict<ShownSale>(office.get("/sales/{sale}/table").body).sheet_lines()
+  expect sheet_lines(office.get("/sales/{sale}/table.csv"))[1..] == lines
+  lines
+}
+
+test "a species' codes count as that species, for as long as they're in the list" {
+  with_server(() => {
+    office = log_in()
+    tablet = add_tablet(office, "t1")
+    cruise_m(tablet)
+    (apart, as_tallied) = (stand_lines(office, "m"), stand_table_and_sheet(office, "m"))
+    expect apart.size == 13 and apart[3] == "DF,All classes,4,3,19.099,12.190,15.000,9.574"
+    expect apart[12] == "All species,All classes,4,8,44.070,4.098,40.000,0.000"
+    plots = office.get("/stands/m/plots").body
+
+    _ = put_aliases(office, fir_codes)
+    together = stand_lines(office, "m")
+    expect together[..3] == [
+      "DF,12,4,6,38.197,7.351,30.000,5.774",
+      "DF,16,4,1,3.581,3.581,5.000,5.000",
+      "DF,All classes,4,7,41.778,6.039,35.000,5.000",
+    ]
+    expect together[3..] == apart[7..]
+    expect office.get("/stands/m/plots").body == plots
+    expect plots.contains(`"species":"PSME"`) and plots.contains(`"species":"202"`)
+
+    set_up_creek(office, tablet)
+    expect stand_lines(office, "n")[1] == "DF,All classes,2,3,76.394,25.465,60.000,20.000"
+    creek = sale_lines(office, "creek")
+    expect creek.size == 11
+    expect Set.of(creek.map(line => Text(line.cut(',').0))).keys()
+      == ["DF", "TSHE", "WH", "All species"]
+    expect creek[2]
+      == "DF,All classes,6,10,50.432,7.813,41.250,6.250,40.00,2017,1650.000,43.005,42.061"
+
+    expect put_aliases(office, [("202", "PSME"), ("PSME", "DF")]).status() == 400
+    kill()
+    start([])
+    expect stand_lines(office, "m") == together
+
+    _ = put_aliases(office, [("tshe", "western  hemlock")])
+    expect stand_table_and_sheet(office, "m") == as_tallied
+    renamed = stand_lines(office, "n")
+    expect renamed.size == 9
+    expect renamed[1] == "DF,All classes,2,1,25.465,25.465,20.000,20.000"
+    expect renamed[3] == "PSME,All classes,2,2,50.930,0.000,40.000,0.000"
+    expect renamed[5] == "WESTERN HEMLOCK,All classes,2,1,9.167,9.167,20.000,20.000"
+
+    _ = put_aliases(office, [])
+    expect stand_lines(office, "n") == renamed.map(line => line.replace("WESTERN HEMLOCK", "TSHE"))
+  })
+}
+
+test "a closed sale keeps the aliases that it was closed with, or the lack of them" {
+  with_server(() => {
+    office = log_in()
+    tablet = add_tablet(office, "t1")
+    set_up_ridge(office, tablet)
+    ridge = table_and_sheet(office, "ridge")
+    _ = office.post("/sales/ridge/close", "")
+
+    cruise(tablet, "m", factor: "20", first: 21, ["DF PSME", "202 WH"])
+    _ = office.put("/sales/creek", sale_body([("m", "30")]))
+    _ = put_aliases(office, fir_codes)
+    creek = table_and_sheet(office, "creek")
+    expect not creek.0.contains("PSME")
+    _ = office.post("/sales/creek/close", "")
+
+    for aliases in [fir_codes, [("DF", "PSME"), ("WH", "TSHE")], []] {
+      expect put_aliases(office, aliases).status() == 200
+      power_loss()
+      start([])
+      for (sale, reported) in [("ridge", ridge), ("creek", creek)] {
+        expect office.post("/sales/{sale}/close", "").status() == 200
+        expect table_and_sheet(office, sale) == reported and not is_out_of_date(office, sale)
+      }
+    }
+  })
+}
+
+// A dotless i only takes up its accent the second time that it's spelled.
+test "a code meets its trees however each is written, and its species can't be a formula" {
+  with_server(() => {
+    office = log_in()
+    trees = trees_of(["\u{feff}red\u{a0}oak", "\u{131}\u{301}", "weiße esche"])
+    _ = add_tablet(office, "t1").post("/uploads", upload_body(1, plot: 1, trees))
+    codes = ["Red  Oak\u{200b}", "\u{131}\u{301}", "WEISSE ESCHE"]
+    _ = put_aliases(office, codes.map(code => (Text(code), "=a1")))
+    expect species_totals(office) == [("=A1", 3)]
+    expect sheet_lines(office.get("/stands/north/table.csv"))[1] == "'=A1,12,1,3,76.394,,60.000,"
+  })
+}
+
+test "a resend is compared with the species that was sent, whatever the aliases are" {
+  with_server(() => {
+    office = log_in()
+    tablet = add_tablet(office, "t1")
+    _ = put_aliases(office, fir_codes)
+    as_fir = upload_body(1, plot: 1)
+    as_code = as_fir.replace("DF", "PSME")
+    expect tablet.post("/uploads", as_code).status() == 201
+    for aliases in [fir_codes, []] {
+      _ = put_aliases(office, aliases)
+      expect tablet.post("/uploads", as_code).status() == 200
+      expect is_refused(tablet.post("/uploads", as_fir), "sequence_reused")
+    }
   })
 }
 

@@ -6,7 +6,7 @@ import ./estimate { Estimate, Figure }
 import ./names { Name }
 import ./species
 import ./stand_table { Row }
-import ./state { State, UploadId }
+import ./state { Aliases, State, UploadId }
 import ./tally { Group, Tally, Tree }
 
 // A species or a class that's none marks a total.
@@ -75,45 +75,58 @@ pub spec fn counts_in(state: State, id: UploadId, stand: Str) -> Bool {
   state.uploads.row(id) is some(saved) and saved.counts_in(stand)
 }
 
-pub fn tallies_of(state: State, ids: [UploadId]) -> List<Tally> {
+pub fn tallies_of(state: State, ids: [UploadId], aliases: Aliases) -> List<Tally> {
   claim result.size == ids.size
   claim every at, id in ids {
-    state.uploads.row(id) is some(saved) and is_table_form(result[at], saved.upload.tally)
+    state.uploads.row(id) is some(saved) and is_table_form(result[at], saved.upload.tally, aliases)
   }
 
+  by_code = Map.of(aliases, alias => (alias.code, alias.species))
   ids.map(id => {
     saved = state.uploads.get(id) else panic("a saved upload is never removed")
-    with_table_names(saved.upload.tally)
+    with_table_names(saved.upload.tally, by_code)
   })
 }
 
-fn with_table_names(saved: Tally) -> Tally {
-  trees = saved.trees.map(tree => Tree { ..tree, species: species.in_table(tree.species) })
+fn with_table_names(saved: Tally, by_code: Map<Text, Text>) -> Tally {
+  trees = saved.trees.map(tree => Tree { ..tree, species: table_name(tree.species, by_code) })
   Tally { ..saved, trees }
 }
 
-// It has the saved tally's factor and trees, and differs only in how it spells their species.
-spec fn is_table_form(found: Tally, saved: Tally) -> Bool {
+fn table_name(saved: Str, by_code: Map<Text, Text>) -> Text {
+  tallied = species.in_table(saved)
+  by_code.get(tallied) else tallied
+}
+
+// It has the saved tally's factor and trees, and differs only in how it names their species.
+spec fn is_table_form(found: Tally, saved: Tally, aliases: Aliases) -> Bool {
   found.factor == saved.factor
     and found.trees.size == saved.trees.size
     and every at, tree in saved.trees {
       found.trees[at].diameter == tree.diameter
-        and found.trees[at].species == species.in_table(tree.species)
+        and counts_as(species.in_table(tree.species), found.trees[at].species, aliases)
     }
+}
+
+// A code counts as its species, and any other name as itself.
+spec fn counts_as(tallied: Str, name: Str, aliases: Aliases) -> Bool {
+  (every alias in aliases {
+    if alias.code == tallied { name == alias.species }
+  }) and (name == tallied or any alias in aliases { alias.code == tallied })
 }
 
 pub fn table_of(state: State, stand: Name) -> Table {
   spec canonical = stand.lower_ascii()
   claim succeeds == any id: UploadId { counts_in(state, id, canonical) }
   claim if succeeds {
-    tallies = tallies_of(state, uploads_of(state, canonical))
+    tallies = tallies_of(state, uploads_of(state, canonical), state.aliases())
     result.stand == canonical
       and result.plots == tallies.size
       and result.rows.map(row => row.as_read()) == stand_table.rows(tallies)
   }
 
   name = names.canonical(stand)
-  plots = tallies_of(state, uploads_of(state, name))
+  plots = tallies_of(state, uploads_of(state, name), state.aliases())
   if plots.is_empty() { fail error.not_found("that stand has no plots") }
   Table { stand: name, plots: plots.size, rows: stand_table.rows(plots).map(table_row) }
 }

@@ -7,7 +7,7 @@ import ./estimate { Figure }
 import ./report { counts_in }
 import ./sale_table { Row }
 import ./stand_table
-import ./state { CruisedStand, Sale, SaleStand, SaleStands, State, UploadId }
+import ./state { Aliases, CruisedStand, Sale, SaleStand, SaleStands, State, UploadId }
 import ./weighted { Acres, Area }
 
 const max_plots = 10_000
@@ -135,18 +135,20 @@ fn table_row(row: Row) -> TableRow {
 
 pub fn table_of(state: State, name: Str, sale: Sale) -> Table {
   stands = sale.closing?.stands else cruised(state, sale.stands)
-  table_from(name, stands, tallied_in(state, stands))
+  aliases = sale.closing?.aliases else state.aliases()
+  table_from(name, stands, tallied_in(state, stands, aliases))
 }
 
-fn tallied_in(state: State, stands: [CruisedStand]) -> List<sale_table.Stand> {
+fn tallied_in(state: State, stands: [CruisedStand], aliases: Aliases) -> List<sale_table.Stand> {
   claim result.size == stands.size
   claim every at, each in stands {
-    result[at].acres == each.acres and result[at].plots == report.tallies_of(state, each.uploads)
+    result[at].acres == each.acres
+      and result[at].plots == report.tallies_of(state, each.uploads, aliases)
   }
 
   stands.map(each => sale_table.Stand {
     acres: each.acres,
-    plots: report.tallies_of(state, each.uploads),
+    plots: report.tallies_of(state, each.uploads, aliases),
   })
 }
 
@@ -164,8 +166,9 @@ fn table_from(name: Str, stands: [CruisedStand], tallied: [sale_table.Stand]) ->
   }
 }
 
-// Proves that a closed sale has the same table in any later state. State.rules keeps the sale as it
-// is, and each saved upload too, but for its being withdrawn. Nothing calls this.
+// Proves that a closed sale has the same table in any later state, whatever its aliases.
+// State.rules keeps the sale as it is, and each saved upload too, but for its being withdrawn.
+// Nothing calls this.
 pub fn closed_table_never_changes(then: State, later: State, name: Str, sale: Sale) -> Bool {
   claim if sale.closing is not none and keeps_uploads(then, later) { succeeds and result }
 

@@ -101,12 +101,13 @@ fn close(edit state: State, name: Str, now: Moment) {
   claim if before?.closing is not none { succeeds }
   claim if fails or before?.closing is not none { identical(state, old state) }
 
-  // An open sale is closed with the uploads that count at that moment.
+  // An open sale is closed with the uploads that count at that moment, and the aliases.
   claim if succeeds and before is some(sale) and sale.closing is none {
     state.sales.row(name) is some(closed)
       and closed.stands == sale.stands
       and closed.closing is some(closing)
       and closing.closed_at == now
+      and closing.aliases == (old state).aliases()
       and sale_report.is_cruise_of(closing.stands, old state, sale.stands)
   }
 
@@ -114,7 +115,12 @@ fn close(edit state: State, name: Str, now: Moment) {
 
   sale = sale_named(state, name)
   if sale.closing is not none { return }
-  closing = Closing { closed_at: now, stands: sale_report.cruised(state, sale.stands) }
+  closing = Closing {
+    closed_at: now,
+    stands: sale_report.cruised(state, sale.stands),
+    aliases: state.aliases(),
+  }
+
   state.sales.put(name, Sale { ..sale, closing })
 }
 

@@ -69,8 +69,9 @@ pub type SaleStands = List<SaleStand>
 // A sale's stand, with the uploads that were its plots at one moment, in the order of the plots.
 pub data CruisedStand { stand: Text, acres: Acres, uploads: List<UploadId> }
 
-// A saved tally is never altered or removed, so these uploads always make the same table.
-pub data Closing { closed_at: Moment, stands: List<CruisedStand> }
+// A saved tally is never altered or removed, so these uploads and aliases always make the same
+// table. A sale that was closed before there were aliases has none.
+pub data Closing { closed_at: Moment, stands: List<CruisedStand>, aliases: Aliases = [] }
 
 pub data Sale { stands: SaleStands, closing: Closing? = none }
 

@@ -73,5 +73,8 @@ test "an open sale can be closed or removed, and nobody can change one that's cl
   expect not may_become(closed, none) and not may_become(closed, open)
   expect not may_become(closed, closed_with([("t1", 2)]))
   expect not may_become(closed, closed_with([("t1", 1)], Moment.epoch() + 1s))
+  aliases: Aliases = [Alias { code: "PSME", species: "DF" }]
+  with_aliases = closed.closing.map(closing => Closing { ..closing, aliases })
+  expect not may_become(closed, Sale { ..closed, closing: with_aliases })
   expect not may_become(closed, Sale { ..closed, stands: [SaleStand { stand: "north", acres: 1 }] })
 }
