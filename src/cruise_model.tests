@@ -28,6 +28,7 @@ pub table Gauge | factor: F64 {
 
 pub table Species | code: Str {
   fir             | "DF"
+  latin_fir       | "PSME"
   hemlock         | "WH"
 }
 
@@ -48,19 +49,25 @@ pub data Sent {
 } where trees.size <= 4
 
 // A tablet may write the same upload's names in the other case.
-pub fn Sent.body(self, in_other_case: Bool) -> Text {
+pub fn Sent.trees_json(self, in_other_case: Bool) -> Text {
   trees = @trees.map(((species, trunk)) => {
     code = if in_other_case { " {species.code.lower_ascii()}" } else { Text(species.code) }
     "\{\"species\":\"{code}\",\"diameter\":{trunk.inches}}"
   })
 
+  "[{trees.join(",")}]"
+}
+
+pub fn Sent.body(self, in_other_case: Bool) -> Text {
   stand = if in_other_case { @stand.path.upper_ascii() } else { Text(@stand.path) }
   "\{\"sequence\":{@sequence.value},\"stand\":\"{stand}\",\"plot\":{@plot.value},"
-    + "\"basal_area_factor\":{@gauge.factor},\"trees\":[{trees.join(",")}]}"
+    + "\"basal_area_factor\":{@gauge.factor},\"trees\":{@trees_json(in_other_case)}}"
 }
 
 pub data Kept { sent: Sent, is_withdrawn: Bool = false }
-pub data Model { uploads: List<Kept> = [] }
+pub data Alias { code: Species, species: Species }
+pub type Aliases = List<Alias> where it.size <= 2
+pub data Model { uploads: List<Kept> = [], aliases: Aliases = [] }
 
 // Returns the reply's status, and its error if it has one.
 pub fn Model.upload(edit self, sent: Sent) -> (Int, Text?) {
@@ -88,6 +95,26 @@ pub fn Model.withdraw(edit self, device: Device, sequence: Number) -> Int {
 pub fn Model.plots(self, stand: Stand) -> List<Sent> {
   counting = @uploads.filter(kept => kept.sent.stand == stand and not kept.is_withdrawn)
   counting.map(kept => kept.sent).sorted_by(sent => sent.plot.value)
+}
+
+// Returns the reply's status.
+pub fn Model.put_aliases(edit self, aliases: Aliases) -> Int {
+  for alias in aliases {
+    if aliases.count(other => other.code == alias.code) > 1 { return 400 }
+    if aliases.any(other => other.species == alias.code) { return 400 }
+  }
+
+  @aliases = aliases
+  200
+}
+
+// The plot as it would have been sent by a crew that used no codes.
+pub fn Model.without_codes(self, sent: Sent) -> Sent {
+  trees = sent.trees.map(((written, trunk)) => {
+    (@aliases.first_where(alias => alias.code == written)?.species else written, trunk)
+  })
+
+  Sent { ..sent, trees }
 }
 
 pub fn Model.highest_sequence(self, device: Device) -> Int? {

@@ -395,7 +395,14 @@ test "the office pages through stands, and sees who sent each plot" {
 }
 
 // A number picks one of the uploads that were sent earlier, whether it was saved or refused.
-type Action = send(Sent) | resend(u8) | withdraw(u8) | replace_key(Device) | lose_power
+type Action =
+  | send(Sent)
+  | resend(u8)
+  | withdraw(u8)
+  | replace_key(Device)
+  | alias(cruise_model.Aliases)
+  | lose_power
+
 type Actions = List<Action> where it.size <= 16
 
 // Every run begins with some uploads, so that its actions have plots to meet.
@@ -430,13 +437,14 @@ test "any run of uploads, resends and withdrawals matches a plain model" (
           expect tablets[Int(device)].get("/uploads/progress").status() == 401
           tablets[Int(device)] = add_tablet(office, device.path)
         }
+        :alias(aliases) => expect_alias_put(office, edit model, aliases)
         :lose_power => {
           power_loss()
           start([])
         }
       }
 
-      for stand in Stand.all { expect_stand(office, stand, model.plots(stand)) }
+      for stand in Stand.all { expect_stand(office, stand, model) }
     }
 
     for device in Device.all {
@@ -462,8 +470,16 @@ fn outcome_in(reply: Reply) -> Outcome {
   (reply.status(), if reply.status() >= 400 { reply.text_at("error") } else { none })
 }
 
-// Expects a stand's list of plots, its table and its sheet to show just these plots.
-fn expect_stand(office: TestClient, stand: Stand, plots: [Sent]) {
+fn expect_alias_put(office: TestClient, edit model: Model, aliases: cruise_model.Aliases) {
+  typed = aliases.map(alias => (alias.code.code.lower_ascii(), " {alias.species.code}"))
+  expect put_aliases(office, typed).status() == model.put_aliases(aliases)
+  shown = model.aliases.map(alias => (Text(alias.code.code), Text(alias.species.code)))
+  expect office.get("/species/aliases").body == aliases_body(shown.sorted())
+}
+
+// Expects a stand's list of plots, its table and its sheet to show just the model's plots.
+fn expect_stand(office: TestClient, stand: Stand, model: Model) {
+  plots = model.plots(stand)
   listed = office.get("/stands/{stand.path}/plots")
   expect listed.int_at("items.size") == plots.size
   for i, sent in plots {
@@ -481,7 +497,7 @@ fn expect_stand(office: TestClient, stand: Stand, plots: [Sent]) {
 
   shown = json.decode_strict<ShownTable>(as_json.body)
   expect shown.stand == stand.path and shown.plots == plots.size
-  cruise_model.expect_rows(shown.rows, plots)
+  cruise_model.expect_rows(shown.rows, plots.map(plot => model.without_codes(plot)))
   expect sheet_lines(as_sheet)[1..] == shown.sheet_lines()
 }
 
@@ -865,6 +881,7 @@ type SaleAction =
   | put(sale_model.Stands)
   | remove
   | close
+  | alias(cruise_model.Aliases)
   | lose_power
 
 type SaleActions = List<SaleAction> where it.size <= 12
@@ -905,6 +922,7 @@ test "any run of uploads, withdrawals and changes to a sale matches a plain mode
         :put(sent) => expect outcome_in(office.put("/sales/s", sent.body())) == sale.put(sent)
         :remove => expect outcome_in(office.delete("/sales/s")) == sale.remove()
         :close => expect outcome_in(office.post("/sales/s/close", "")) == sale.close(model)
+        :alias(aliases) => expect_alias_put(office, edit model, aliases)
         :lose_power => {
           power_loss()
           start([])
@@ -914,7 +932,7 @@ test "any run of uploads, withdrawals and changes to a sale matches a plain mode
       expect_sale(office, sale, model)
     }
 
-    for stand in Stand.all { expect_stand(office, stand, model.plots(stand)) }
+    for stand in Stand.all { expect_stand(office, stand, model) }
   })
 }
 
@@ -1191,6 +1209,49 @@ test "a resend is compared with the species that was sent, whatever the aliases 
       expect tablet.post("/uploads", as_code).status() == 200
       expect is_refused(tablet.post("/uploads", as_fir), "sequence_reused")
     }
+  })
+}
+
+// Sends the plots by turns to two stands, and makes a sale of those, all named after the crew.
+fn cruise_as(office: TestClient, crew: Str, plots: [Sent]) {
+  tablet = add_tablet(office, crew)
+  for i, drawn in plots {
+    body = upload_body(i, plot: i, drawn.trees_json(in_other_case: false), "{crew}-{i % 2}")
+    reply = tablet.post("/uploads", body.replace(`factor":20`, "factor\":{drawn.gauge.factor}"))
+    expect reply.status() == 201
+  }
+
+  _ = office.put("/sales/{crew}", sale_body([("{crew}-0", "33.33"), ("{crew}-1", "2.5")]))
+}
+
+fn all_lines(office: TestClient, crew: Str) -> List<Text> {
+  stand_lines(office, "{crew}-0") + stand_lines(office, "{crew}-1") + sale_lines(office, crew)
+}
+
+test "codes get just the figures of a crew that wrote their species, and change no overall row" (
+  plots: FirstPlots,
+  target: cruise_model.Species,
+  has_two_codes: Bool,
+) {
+  set_time_limit(5m)
+  codes = cruise_model.Species.all.filter(each => each != target)
+  aliases = codes[..if has_two_codes { 2 } else { 1 }].map(code => cruise_model.Alias {
+    code,
+    species: target,
+  })
+
+  with_server(() => {
+    office = log_in()
+    model = Model { aliases }
+    cruise_as(office, "coded", plots)
+    cruise_as(office, "plain", plots.map(plot => model.without_codes(plot)))
+    (apart, as_written) = (all_lines(office, "coded"), all_lines(office, "plain"))
+
+    _ = put_aliases(office, aliases.map(alias => (Text(alias.code.code), Text(target.code))))
+    together = all_lines(office, "coded")
+    expect together == as_written
+    expect together.filter(line => line.starts_with("All species,"))
+      == apart.filter(line => line.starts_with("All species,"))
   })
 }
 

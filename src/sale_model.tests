@@ -28,7 +28,7 @@ pub fn Stands.body(self) -> Text {
   "\{\"stands\":[{items.join(",")}]}"
 }
 
-// A closed sale keeps a copy of the whole cruise as it was.
+// A closed sale keeps a copy of the whole cruise as it was, with its aliases.
 pub data Sale { stands: Stands? = none, at_closing: Model? = none }
 
 // A reply's status, and its error if it has one.
@@ -93,7 +93,8 @@ pub data ShownSale {
 pub ShownSale is Json
 
 pub fn Sale.expect_table(self, shown: ShownSale, now: Model) {
-  stands = @cruised(@at_closing else now)
+  cruise = @at_closing else now
+  stands = @cruised(cruise)
   expect (shown.acres - stands.sum(each => each.acres)).abs() < 1e-9
   expect shown.plots == stands.sum(each => each.plots.size)
   expect shown.stands == stands.map(each => ShownStand {
@@ -107,7 +108,7 @@ pub fn Sale.expect_table(self, shown: ShownSale, now: Model) {
     for class in [some(0), some(12), some(102), none] {
       in_row = stands.map(each => Cruised {
         ..each,
-        plots: each.plots.map(plot => only_trees_of(plot, code, class)),
+        plots: each.plots.map(plot => only_trees_of(cruise.without_codes(plot), code, class)),
       })
 
       count = in_row.sum(each => each.plots.sum(plot => plot.trees.size))
