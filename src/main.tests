@@ -1015,6 +1015,9 @@ const no_aliases = `{"aliases":[]}`
 const fir_codes: List<(Text, Text)> = [(" psme", "df"), ("202", "DF")]
 const fir_codes_shown = `{"aliases":[{"code":"202","species":"DF"},{"code":"PSME","species":"DF"}]}`
 
+// Together, these and `fir_codes` would make a circle.
+const latin_codes: List<(Text, Text)> = [("DF", "PSME"), ("WH", "TSHE")]
+
 test "the list of aliases starts empty, is replaced whole, and outlasts a power loss" {
   with_server(() => {
     office = log_in()
@@ -1171,7 +1174,7 @@ test "a closed sale keeps the aliases that it was closed with, or the lack of th
     expect not creek.0.contains("PSME")
     _ = office.post("/sales/creek/close", "")
 
-    for aliases in [fir_codes, [("DF", "PSME"), ("WH", "TSHE")], []] {
+    for aliases in [fir_codes, latin_codes, []] {
       expect put_aliases(office, aliases).status() == 200
       power_loss()
       start([])
@@ -1252,6 +1255,48 @@ test "codes get just the figures of a crew that wrote their species, and change 
     expect together == as_written
     expect together.filter(line => line.starts_with("All species,"))
       == apart.filter(line => line.starts_with("All species,"))
+  })
+}
+
+test "of two lists that race with a closing, one wins, and the sale has one moment's" {
+  with_server(() => {
+    office = log_in()
+    tablet = add_tablet(office, "t1")
+    cruise_m(tablet)
+    set_up_creek(office, tablet)
+    lists = [fir_codes, latin_codes, []]
+    tables = lists.map(aliases => {
+      _ = put_aliases(office, aliases)
+      office.get("/sales/creek/table").body
+    })
+
+    replies = simulate(only: [], () => tasks.map_index(4, i => match i {
+      0 | 1 => put_aliases(office, lists[i])
+      2 => office.post("/sales/creek/close", "")
+      else => office.get("/sales/creek/table")
+    }))
+
+    expect replies.all(reply => reply.status() == 200)
+    expect replies[0].body == fir_codes_shown and replies[1].body == aliases_body(latin_codes)
+    expect [replies[0].body, replies[1].body].has(office.get("/species/aliases").body)
+    reported = table_and_sheet(office, "creek")
+    expect tables.has(reported.0) and tables.has(replies[3].body)
+
+    _ = put_aliases(office, [("DF", "FIR")])
+    expect table_and_sheet(office, "creek") == reported
+  })
+}
+
+test "whatever fails, the list of aliases is the old one or the new, and new if it's acknowledged" {
+  with_server(() => {
+    office = log_in()
+    old_list = put_aliases(office, latin_codes).body
+    reply = simulate(() => put_aliases(office, fir_codes))
+
+    power_loss()
+    start([])
+    shown = office.get("/species/aliases").body
+    expect shown == fir_codes_shown or (shown == old_list and reply.end is not :status(200))
   })
 }
 
@@ -1366,6 +1411,22 @@ test "a tablet can't tell that its stand is in a sale, whether that's open or cl
   })
 }
 
+test "a tablet can't tell that there are aliases" {
+  two_worlds.run(with_server, worlds => {
+    office = log_in()
+    tablet = add_tablet(office, "t1")
+    as_code = upload_body(1, plot: 1).replace("DF", "PSME")
+    _ = tablet.post("/uploads", as_code)
+    _ = worlds.secretly(owner: office, outsiders: [tablet, anonymous()], () => {
+      put_aliases(office, fir_codes)
+    })
+
+    expect tablet.post("/uploads", as_code).status() == 200
+    expect is_refused(tablet.post("/uploads", upload_body(1, plot: 1)), "sequence_reused")
+    expect tablet.post("/uploads", upload_body(2, plot: 2).replace("DF", "202")).status() == 201
+  })
+}
+
 // The server with a route that someone might add, which saves whatever any caller asks it to.
 fn serve_carelessly() {
   with saved_state.Store = database.open() {
@@ -1438,6 +1499,7 @@ fn set_up_crew(name: Str) -> Customer {
 
   _ = office.delete("/devices/{name}/uploads/2")
   _ = office.delete("/devices/{name}-spare/key")
+  _ = put_aliases(office, latin_codes)
   _ = office.put("/sales/{name}", sale_body([(name, "30")]))
   _ = office.put("/sales/{name}-sold", sale_body([(name, "30")]))
   _ = office.post("/sales/{name}-sold/close", "")
