@@ -1,6 +1,8 @@
 // These tests run the real server on a simulated network, disk and clock.
+import codec
 import csv
 import json
+import sha256
 import tasks
 import server/access_test { Customer }
 import server/fakes
@@ -1183,6 +1185,28 @@ test "a closed sale keeps the aliases that it was closed with, or the lack of th
         expect table_and_sheet(office, sale) == reported and not is_out_of_date(office, sale)
       }
     }
+  })
+}
+
+// The hashes are of what the release before aliases gave for these trees, with each written as its
+// species. If this fails, don't change them: closed sales have to keep the old way (NOTES.md, 11).
+test "a closed sale's table and sheet are byte for byte those of earlier releases" {
+  with_server(() => {
+    office = log_in()
+    tablet = add_tablet(office, "t1")
+    cruise(tablet, "a", factor: "46.94", first: 1, ["=weiße:11 =weiße:12.99", "PSME:13", ""])
+    cruise(tablet, "b", factor: "20", first: 11, ["DF:13 202:14.5", "\u{feff}=Weisse"])
+    _ = put_aliases(office, fir_codes)
+    _ = office.put("/sales/ridge", ridge_body)
+    _ = office.post("/sales/ridge/close", "")
+
+    expect last_line(office, "ridge")
+      == "All species,All classes,5,6,51.339,26.618,42.705,20.479,40.00,2054,1708.200,164.979,152.590"
+    (as_json, as_sheet) = table_and_sheet(office, "ridge")
+    expect codec.hex(sha256.sha256(as_json))
+      == "abe516005a21c0b65a75c44b07c19ff73197f4085950701c71dbd313df638d2b"
+    expect codec.hex(sha256.sha256(as_sheet))
+      == "845423b3984409be771253ba85d4425675c77c517fe8f5bb0e2884fb27475d64"
   })
 }
 
