@@ -1,5 +1,5 @@
 #!/usr/bin/env python3
-"""Fills stands and sales to their limits on the built server, kills it, and checks the tables afterward."""
+"""Fills stands, sales and aliases to their limits on the built server, kills it, and checks the tables afterward."""
 import csv
 import http.client
 import io
@@ -9,6 +9,7 @@ import os
 import statistics
 import subprocess
 import time
+from collections import Counter
 from concurrent.futures import ThreadPoolExecutor
 from fractions import Fraction
 
@@ -51,14 +52,20 @@ def most_plots():
             for plot in range(MAX_PLOTS)]
 
 
+def long_name(n):
+    return "\U0001F332" * 58 + chr(0x20000 + n // 1000) + chr(0x20000 + n % 1000)
+
+
 def most_rows():
     """The largest bodies and the longest table: each tree has a longest species of its own."""
-    def species(n):
-        return "\U0001F332" * 58 + chr(0x20000 + n // 1000) + chr(0x20000 + n % 1000)
-
-    return [upload("rows", MAX_PLOTS + plot, [(species(plot * MAX_TREES_PER_PLOT + i), i + 1)
+    return [upload("rows", MAX_PLOTS + plot, [(long_name(plot * MAX_TREES_PER_PLOT + i), i + 1)
                                               for i in range(MAX_TREES_PER_PLOT)])
             for plot in range(MAX_TREES // MAX_TREES_PER_PLOT)]
+
+
+def most_aliases():
+    """The longest list. It makes one species of 101 of those in the longest table."""
+    return {"aliases": [{"code": long_name(n * 1000), "species": long_name(1)} for n in range(100)]}
 
 
 def check_stand(office, uploads):
@@ -79,6 +86,12 @@ def check_stand(office, uploads):
     assert abs(total["basal_area_per_acre"] - 33.61 * MAX_TREES / len(uploads)) < 0.000501
     assert float(sheet[-1][4]) == total["trees_per_acre"]
     assert json.loads(call(office, "GET", f"/stands/{stand}/plots?limit=200"))["items"]
+
+    species_of = {each["code"]: each["species"] for each in most_aliases()["aliases"]}
+    counts = Counter(species_of.get(tree["species"], tree["species"])
+                     for each in uploads for tree in each["trees"])
+    assert counts == {row["species"]: row["trees_counted"] for row in table["rows"]
+                      if row["species"] and row["diameter_class"] is None}
 
 
 def most_stands():
@@ -193,11 +206,13 @@ try:
     with ThreadPoolExecutor(16) as pool:
         for uploads in stands:
             list(pool.map(lambda each: call(key, "POST", "/uploads", each, status=201), uploads))
+    call(office, "PUT", "/species/aliases", most_aliases())
     reported = close_widest_sales(office, key)
 
     server.kill()
     server.wait()
     server = start()
+    assert json.loads(call(office, "GET", "/species/aliases")) == most_aliases()
     for uploads in stands:
         call(key, "POST", "/uploads", uploads[-1], status=200)
         one_more = upload(uploads[0]["stand"], 2 * MAX_PLOTS, [("DF", 12)])
@@ -205,7 +220,9 @@ try:
         check_stand(office, uploads)
         check_sale_of_one_stand(office, uploads[0]["stand"])
 
-    # A closed sale keeps its table, even once its stands have outgrown a sale's limits.
+    # A closed sale keeps its table, even once its stands have outgrown a sale's limits and one of
+    # its species has become a code.
+    call(office, "PUT", "/species/aliases", {"aliases": [{"code": "S0", "species": "S1"}]})
     call(key, "POST", "/uploads", upload("0" * 64, 5 * MAX_PLOTS, [("DF", 12)]), status=201)
     assert json.loads(call(office, "POST", "/sales/000/close"))["out_of_date"]
     assert table_and_sheet(office, "000") == reported
