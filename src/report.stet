@@ -81,6 +81,13 @@ pub fn tallies_of(state: State, ids: [UploadId], aliases: Aliases) -> List<Tally
     state.uploads.row(id) is some(saved) and is_table_form(result[at], saved.upload.tally, aliases)
   }
 
+  // No tree is left under a code.
+  claim every plot in result {
+    every tree in plot.trees {
+      every alias in aliases { tree.species != alias.code }
+    }
+  }
+
   by_code = Map.of(aliases, alias => (alias.code, alias.species))
   ids.map(id => {
     saved = state.uploads.get(id) else panic("a saved upload is never removed")
@@ -129,6 +136,24 @@ pub fn table_of(state: State, stand: Name) -> Table {
   plots = tallies_of(state, uploads_of(state, name), state.aliases())
   if plots.is_empty() { fail error.not_found("that stand has no plots") }
   Table { stand: name, plots: plots.size, rows: stand_table.rows(plots).map(table_row) }
+}
+
+// Proves that aliases lose no tree and count none twice: a stand's rows for all species are the
+// same under any two lists, either of which may be empty. Nothing calls this.
+pub fn aliases_change_no_overall_row(
+  state: State,
+  ids: [UploadId],
+  one: Aliases,
+  other: Aliases,
+  row: Row,
+) -> Bool {
+  require not ids.is_empty(), row.group.species is none
+  claim result
+
+  (first, second) = (tallies_of(state, ids, one), tallies_of(state, ids, other))
+  proof stand_table.species_change_no_overall_row(first, second, row)
+  proof stand_table.species_change_no_overall_row(second, first, row)
+  stand_table.rows(first).has(row) == stand_table.rows(second).has(row)
 }
 
 pub fn json_of(found: Table) -> Text {

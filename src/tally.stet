@@ -103,6 +103,35 @@ spec fn expanded(factor: Factor, trees: [Tree], group: Group) -> F64 {
   trees.filter(tree => is_in_group(tree, group)).sum(tree => trees_per_acre(factor, tree.diameter))
 }
 
+pub spec fn differ_only_in_species(one: Tally, other: Tally) -> Bool {
+  one.factor == other.factor and have_same_diameters(one.trees, other.trees)
+}
+
+spec fn have_same_diameters(one: [Tree], other: [Tree]) -> Bool {
+  one.size == other.size and every at, tree in one { other[at].diameter == tree.diameter }
+}
+
+// A group of all species comes to the same on a plot, whatever species its trees are given.
+pub proof fn species_change_no_total(one: Tally, other: Tally, group: Group) {
+  require differ_only_in_species(one, other), group.species is none
+  claim one.count_in(group) == other.count_in(group)
+  claim identical(one.trees_per_acre_in(group), other.trees_per_acre_in(group))
+
+  same_diameters_same_total(one.factor, one.trees, other.trees, group)
+}
+
+proof fn same_diameters_same_total(factor: Factor, one: [Tree], other: [Tree], group: Group) {
+  require have_same_diameters(one, other), group.species is none
+  claim one.count(tree => is_in_group(tree, group)) == other.count(tree => is_in_group(tree, group))
+  claim identical(expanded(factor, one, group), expanded(factor, other, group))
+
+  if one.is_empty() { return }
+  last = one.size - 1
+  same_diameters_same_total(factor, one[..last], other[..last], group)
+  prove identical(one, one[..last] + [one[last]])
+  prove identical(other, other[..last] + [other[last]])
+}
+
 // Returns the share of each group that has a tree on this plot.
 pub fn Tally.shares(self) -> Map<Group, Share> {
   // Each tree is counted once in every group that it's in, and in no other.

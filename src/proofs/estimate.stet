@@ -16,3 +16,39 @@ proof fn zero_changes_no_sum(sum: F64, next: F64) {
   require identical(sum + 0.0, sum)
   claim identical(sum + next + 0.0, sum + next)
 }
+
+// Only one estimate is the true one, rounded.
+pub proof fn exact_estimate_is_unique(one: Estimate, other: Estimate, amounts: [Int]) {
+  require is_exact_estimate_of(one, amounts), is_exact_estimate_of(other, amounts)
+  require not amounts.is_empty()
+  claim one == other
+
+  n = amounts.size
+  total = amounts.sum()
+  scatter = n * amounts.sum(amount => amount * amount) - total * total
+  prove one == other by {
+    unfold is_exact_estimate_of(one, amounts)
+    unfold is_exact_estimate_of(other, amounts)
+    nearest_is_unique(one.mean.units, other.mean.units, 10 * total, n)
+    nearest_root_is_unique(
+      one.standard_error?.units else 0,
+      other.standard_error?.units else 0,
+      100 * scatter,
+      n * n * (n - 1),
+    )
+  }
+}
+
+proof fn nearest_is_unique(one: Int, other: Int, top: Int, bottom: Int) {
+  claim if bottom > 0 and is_nearest(one, top, bottom) and is_nearest(other, top, bottom) {
+    one == other
+  }
+}
+
+proof fn nearest_root_is_unique(one: Int, other: Int, top: Int, bottom: Int) {
+  claim if bottom > 0
+      and is_nearest_root(one, top, bottom)
+      and is_nearest_root(other, top, bottom) {
+    one == other
+  }
+}

@@ -39,3 +39,45 @@ proof fn one_more_plot(shares: [Share], plots: [Tally], at: Int, group: Group, s
     basal_area_by_plot(plots[..at], group) + [plots[at].basal_area_in(group)],
   )
 }
+
+pub spec fn differ_only_in_species(one: [Tally], other: [Tally]) -> Bool {
+  one.size == other.size and every at, plot in one { tally.differ_only_in_species(plot, other[at]) }
+}
+
+// The rows for all species are the same, whatever species the trees are given.
+pub proof fn species_change_no_overall_row(one: [Tally], other: [Tally], row: Row) {
+  require not one.is_empty(), differ_only_in_species(one, other), row.group.species is none
+  claim if rows(one) returns first {
+    if rows(other) returns second {
+      if first.has(row) { second.has(row) }
+    }
+  }
+
+  same_amounts(one, other, row.group)
+  prove every twin: Row {
+    if twin.group == row.group and has_right_figures(row, one) and has_right_figures(twin, other) {
+      twin.trees_per_acre == row.trees_per_acre
+        and twin.basal_area_per_acre == row.basal_area_per_acre
+    }
+  } by {
+    estimate.exact_estimate_is_unique(
+      row.basal_area_per_acre,
+      twin.basal_area_per_acre,
+      basal_area_by_plot(one, row.group),
+    )
+  }
+}
+
+proof fn same_amounts(one: [Tally], other: [Tally], group: Group) {
+  require differ_only_in_species(one, other), group.species is none
+  claim tallied(one, group) == tallied(other, group)
+  claim identical(trees_per_acre_by_plot(one, group), trees_per_acre_by_plot(other, group))
+  claim identical(basal_area_by_plot(one, group), basal_area_by_plot(other, group))
+
+  if one.is_empty() { return }
+  last = one.size - 1
+  same_amounts(one[..last], other[..last], group)
+  tally.species_change_no_total(one[last], other[last], group)
+  prove identical(one, one[..last] + [one[last]])
+  prove identical(other, other[..last] + [other[last]])
+}
