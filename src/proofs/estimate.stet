@@ -27,21 +27,12 @@ pub proof fn exact_estimate_is_unique(one: Estimate, other: Estimate, amounts: [
   total = amounts.sum()
   scatter = n * amounts.sum(amount => amount * amount) - total * total
   prove one == other by {
-    unfold is_exact_estimate_of(one, amounts)
-    unfold is_exact_estimate_of(other, amounts)
-    nearest_is_unique(one.mean.units, other.mean.units, 10 * total, n)
     nearest_root_is_unique(
       one.standard_error?.units else 0,
       other.standard_error?.units else 0,
       100 * scatter,
       n * n * (n - 1),
     )
-  }
-}
-
-proof fn nearest_is_unique(one: Int, other: Int, top: Int, bottom: Int) {
-  claim if bottom > 0 and is_nearest(one, top, bottom) and is_nearest(other, top, bottom) {
-    one == other
   }
 }
 

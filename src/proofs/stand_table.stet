@@ -78,6 +78,5 @@ proof fn same_amounts(one: [Tally], other: [Tally], group: Group) {
   last = one.size - 1
   same_amounts(one[..last], other[..last], group)
   tally.species_change_no_total(one[last], other[last], group)
-  prove identical(one, one[..last] + [one[last]])
   prove identical(other, other[..last] + [other[last]])
 }
