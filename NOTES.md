@@ -101,7 +101,8 @@
 
 ### Aliases
 - There's one list for all stands, of up to 100 entries. No code comes twice, or is the species of any
-  entry, including its own. A PUT of anything else gets 400, and the list stays as it was.
+  entry, including its own. A PUT of anything else gets 400, and the list stays as it was. A body
+  of over 256 KiB, which no list needs, gets 413.
 - A code or a species is any text that an upload may have as a species, and needn't be in any tally.
   Both are compared and shown as a table spells species, and the list is in a table's order of codes.
   The 60 characters are counted as they're sent, though capitals can be longer, as `SS` is for `ß`.

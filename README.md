@@ -3,7 +3,8 @@
 An HTTP service for a timber cruise. Field tablets upload the tallies of their prism plots, as many
 times as they like. The office downloads a stand table: trees and basal area per acre by species and
 two-inch diameter class, with standard errors across plots. It can combine several stands into a
-timber sale, and close the sale to fix the figures that bidders get.
+timber sale, and close the sale to fix the figures that bidders get. Where crews write one species in
+several ways, it can list those codes as aliases, and the tables count them together.
 
 ## Running it
 
@@ -65,8 +66,8 @@ Log in, give a tablet its key, upload two plots and download the table:
 | `DELETE /sales/:sale` | Removes the sale, and no tally |
 | `GET /sales/:sale/table` | A stand table over the sale's stands, weighed by their acres. Each row adds totals for the whole sale, and sampling errors as percents at 95%. A 409 has the `error` `stand_not_cruised` or `sale_too_large` |
 | `GET /sales/:sale/table.csv` | The same as a sheet |
-| `POST /sales/:sale/close` | Fixes the table and the sheet for good. A PUT or a DELETE then gets 409 `sale_closed`, so an amended report is a new sale. The sale is `out_of_date` while other uploads count in its stands than did at closing |
-| `PUT /species/aliases` | Takes `{"aliases": [{"code": "PSME", "species": "DF"}]}`, and replaces the whole list of which codes stand for which species. An empty list clears it |
+| `POST /sales/:sale/close` | Fixes the table and the sheet for good, with the aliases of that moment. A PUT or a DELETE then gets 409 `sale_closed`, so an amended report is a new sale. The sale is `out_of_date` while other uploads count in its stands than did at closing |
+| `PUT /species/aliases` | Takes `{"aliases": [{"code": "PSME", "species": "DF"}]}`, and replaces the whole list of which codes stand for which species. Stands and open sales follow it, for old uploads and new. An empty list clears it |
 | `GET /species/aliases` | That list, in one piece and in the same form |
 
 Any other list has `items` and `next`. Pass `next` as `?from=` for the next page, and `?limit=` for up to 200
@@ -84,7 +85,7 @@ and the smaller rules.
 - **Tallies stay in memory for good,** even withdrawn ones. Within its quotas, one tablet that sends
   the longest species can store about 700 MB. Once three quarters of the server's memory (STET_MEMORY,
   or the machine's) is in use, every tablet's new uploads get 507. One tablet can do that to a server
-  with 256 MB. A closed sale stays in memory too, as a list of its uploads.
+  with 256 MB. A closed sale stays in memory too, as a list of its uploads and a copy of the aliases.
 
 ## What's proved, and what isn't
 
@@ -128,8 +129,8 @@ Proved of uploads:
 
 Proved of sales:
 - No route changes, reopens or removes a closed sale. Its table, and so its sheet, is the same
-  whatever is uploaded or withdrawn later. That's about one release: NOTES.md says what a later one
-  has to keep.
+  whatever is uploaded or withdrawn later, and whatever becomes of the aliases. That's about one
+  release: NOTES.md says what a later one has to keep.
 - The uploads that are gathered for an open sale's table, or fixed at closing, are those of its
   stands that aren't withdrawn, each once, with each stand's acres. Closing again, or being refused,
   changes nothing.
@@ -143,8 +144,16 @@ Proved of sales:
   That it isn't otherwise is only tested.
 - The reply to an upload is the same whatever sales there are. This stops short of the handler too.
 
-Checked at run time: the ranges of what's uploaded, and, on every change, that no plot has two
-tallies that count. The proved rules about what a route may save are checked on every change too.
+Proved of aliases:
+- A stand's table is worked out from its tallies with each code replaced by its species, and with
+  nothing else changed but spelling. No tree is left under a code. So is a sale's, given a list, and
+  closing saves the list of that moment. That an open sale is given today's list, and a closed one the
+  list that it saved, is only tested.
+- A stand's rows for all species are the same under any two lists. For a sale, that's only tested.
+
+Checked at run time: the ranges of what's uploaded, that a list of aliases has no code twice or as a
+species, and, on every change, that no plot has two tallies that count. The proved rules about what a
+route may save are checked on every change too.
 
 Only tested:
 - That trees per acre are within rounding of a plain model's and of some that were worked out
@@ -168,5 +177,9 @@ Only tested:
 - That a closing outlasts crashes, power loss and a bad disk, and takes one moment's stands and
   uploads when requests race. That a tablet gets the same replies from the whole server with and
   without sales, as long as memory and the disk have room.
-- Stands and sales that are at their limits, on the built server (test/largest.py). A device's
-  quotas are tried only with small limits.
+- That the list of aliases is saved and shown as it was sent, spelled as a table spells species, and
+  outlasts races and failures. Drawn lists are compared with the model, and with a crew that wrote the
+  species itself. That a tablet gets the same replies with and without aliases.
+- That a closed sale is the same in a later release, by one sale whose bytes are pinned in a test.
+- Stands, sales and aliases that are at their limits, on the built server (test/largest.py). A
+  device's quotas are tried only with small limits.
