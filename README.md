@@ -90,7 +90,8 @@ and the smaller rules.
 ## What's proved, and what isn't
 
 The proofs hold for every input, in calls that return. They take the store, and the other libraries,
-at their word.
+at their word. Those about tables and replies stop short of the routes: that a route reads its request
+rightly, and sends what the proved code made, is only tested.
 
 Proved of the figures:
 - Every diameter falls into exactly one two-inch class, and one on a boundary goes to the upper.
@@ -106,9 +107,8 @@ Proved of the figures:
   trees per acre, they're the usual formulas as worked out in floating point, and then rounded by the
   library. How near those come to the exact values is only tested.
 - A table of one plot has no standard errors, and a table of more has them all.
-- A stand's table is made of just that stand's uploads that aren't withdrawn, each once, in the order
-  of their plots. It's refused only if there are none. Which spellings it takes for one species is
-  only tested.
+- A stand's table is made of just that stand's uploads that aren't withdrawn, each once. It's refused
+  only if there are none. Which spellings it takes for one species is only tested.
 - The table's JSON reads back as the table. The sheet's writer is given a line for each row, whose
   cells read back as the same figures, and are blank where a standard error is missing.
 
@@ -123,32 +123,36 @@ Proved of uploads:
   one unless its caller has the office's role. Identifying the caller is only tested.
 - Every route asks for the office's role, except the tablets' two, `/login`, `/logout`, `/password`
   and `/healthz`. That the server is started with just those routes and that role is only tested.
-- The reply to an upload depends on what's saved only through its outcome: saved, resent, or which
-  of the four refusals. A tablet's highest sequence number is the highest of its own. These two
-  proofs stop short of the handlers, and say nothing of how long a reply takes.
+- The reply to an upload gives away nothing that's stored, beyond the outcome: saved, resent, or
+  which of the four refusals. Nothing is proved of how long a reply takes.
+- A tablet's highest sequence number is the highest of its own.
 
 Proved of sales:
 - No route changes, reopens or removes a closed sale. Its table, and so its sheet, is the same
   whatever is uploaded or withdrawn later, and whatever becomes of the aliases. That's about one
   release: NOTES.md says what a later one has to keep.
-- The uploads that are gathered for an open sale's table, or fixed at closing, are those of its
-  stands that aren't withdrawn, each once, with each stand's acres. Closing again, or being refused,
-  changes nothing.
-- Given each stand's numbers of plots and trees, a sale is refused just when a stand has no plots or
-  they're over the limits. Getting those numbers, and which refusal it is, are only tested.
-- A sale's rows have one for each species and class that has a tree, and for each of their totals,
-  and each counts just its own trees. They have no standard errors or error percents if a stand has a
-  single plot, and otherwise have all of their standard errors. The figures' values are only tested.
+- Closing saves each stand's acres, its uploads that aren't withdrawn, each once, and the aliases of
+  that moment. Closing again, or being refused, changes nothing.
+- An open sale is never out of date. A closed one is if its stands' uploads differ from those at
+  closing. That it isn't otherwise is only tested.
+- The reply to an upload is the same whatever sales there are.
+
+A sale's table is proved only step by step. Its figures per acre, totals and error percents are only
+tested, and so is that the steps are joined up: that an open sale uses today's uploads and aliases, a
+closed one uses those that it saved, and each row reaches the JSON as it was worked out. The steps:
+- The size check refuses a sale just when a stand has no plots, or there are too many plots or trees
+  in all. Counting those, and which refusal is given, are only tested.
+- The uploads that are gathered are those of the sale's stands that aren't withdrawn, each once.
+- There's one row for each species and class that has a tree, and one for each of their totals. Each
+  counts just its own trees.
+- If a stand has a single plot, no row has a standard error or an error percent. Otherwise every row
+  has its standard errors.
 - The sheet's writer is given a line for each row, whose cells read back as the same figures.
-- An open sale is never out of date, and a closed one is whenever other uploads count in its stands.
-  That it isn't otherwise is only tested.
-- The reply to an upload is the same whatever sales there are. This stops short of the handler too.
 
 Proved of aliases:
-- A stand's table is worked out from its tallies with each code replaced by its species, and with
-  nothing else changed but spelling. No tree is left under a code. So is a sale's, given a list, and
-  closing saves the list of that moment. That an open sale is given today's list, and a closed one the
-  list that it saved, is only tested.
+- Before a table is worked out, each tree that's under a listed code is given that code's species.
+  Other trees keep theirs, and no diameter or factor changes. That the list is the one the office
+  sent, and that a code matches however it's typed, as ` psme` matches `PSME`, are only tested.
 - A stand's rows for all species are the same under any two lists. For a sale, that's only tested.
 
 Checked at run time: the ranges of what's uploaded, that a list of aliases has no code twice or as a
@@ -158,9 +162,9 @@ route may save are checked on every change too.
 Only tested:
 - That trees per acre are within rounding of a plain model's and of some that were worked out
   separately, and the order of the rows.
-- Reading requests, folding the case of names and species, and that each route sends what the proved
-  code made. Drawn runs of uploads, resends, withdrawals, new keys and power failures are compared
-  with a model through the routes, including the lists of stands and plots.
+- The routes, and ignoring the case of names. Drawn runs of uploads, resends, withdrawals, new keys
+  and power failures are compared with a model through the routes, including the lists of stands and
+  plots.
 - That species which differ only in case, spacing or unseen characters share their rows, and that
   others don't.
 - The JSON's names and nulls, and the sheet's headings and quoting.
