@@ -1,9 +1,7 @@
 # Notes
 
 ## Open questions about the spec
-- **Should a closed sale be `out_of_date` once the aliases have changed?** It keeps the aliases that
-  it was closed with, since its table never changes (rule 11). `out_of_date` is still about uploads
-  alone, so nothing tells the office that a new sale of the same stands would have other rows.
+None.
 
 ## Rules that must always hold
 1. Each counted tree stands for the factor divided by its own basal area, in trees per acre. So on
@@ -59,7 +57,7 @@
 - There's no list of species, so `DF` and `D F`, `12` and `012`, or a Latin and a Cyrillic `C` get
   separate rows, with no warning, unless the office makes one an alias of the other.
 - The sheet puts a ' before a species that a spreadsheet would run or turn into a number, such as `=A`
-  or `012`.
+  or `012`. It doesn't mark one like `MAR12`, though a spreadsheet may read that as a date.
 - A diameter is in inches, above 0 and up to 500. A factor is in square feet per acre, above 0 and up
   to 1,000. Both have two decimal places at most, and more is refused and not rounded.
 - Classes are named by their even midpoints: the 12-inch class runs from 11.00 up to, but not
@@ -97,7 +95,8 @@
   `sale_closed`. Uploads and withdrawals go on, and stands' tables and open sales follow them.
 - A closed sale is `out_of_date` just while the uploads that count in its stands differ from those
   that counted at closing. A tally that's withdrawn and sent again under a new sequence number is a
-  different upload, even if it has the same trees.
+  different upload, even if it has the same trees. It's about uploads alone, whatever becomes of the
+  aliases.
 
 ### Aliases
 - There's one list for all stands, of up to 100 entries. No code comes twice, or is the species of any

@@ -240,6 +240,16 @@ test "a single plot's sheet has blank standard errors, and a species can't be a 
   })
 }
 
+test "the sheet marks a species that looks like a number, but not one that looks like a date" {
+  with_server(() => {
+    office = log_in()
+    body = upload_body(1, plot: 1, trees_of(["012", "MAR12"]))
+    expect add_tablet(office, "t1").post("/uploads", body).status() == 201
+    lines = sheet_lines(office.get("/stands/north/table.csv"))
+    expect lines[1] == "'012,12,1,1,25.465,,20.000," and lines[3] == "MAR12,12,1,1,25.465,,20.000,"
+  })
+}
+
 // The proofs stop at the cells that the sheet's writer is given.
 test "an awkward species and the largest figures read back from the sheet as from the JSON" {
   with_server(() => {
