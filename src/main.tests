@@ -14,6 +14,7 @@ import server/scenarios {
 import server/two_worlds
 import server/verbs { Verbs }
 import ./cruise_model { Device, Model, Number, Sent, ShownTable, Stand }
+import ./earlier_release
 import ./sale_model { Outcome, ShownSale }
 import ./spellings { Kind, Spelling }
 import ./state { PlotNumber, SavedUpload, Upload }
@@ -1331,6 +1332,100 @@ test "whatever fails, the list of aliases is the old one or the new, and new if 
     start([])
     shown = office.get("/species/aliases").body
     expect shown == fir_codes_shown or (shown == old_list and reply.end is not :status(200))
+  })
+}
+
+fn serve_as_earlier_release() {
+  with saved_state.Store = database.open() {
+    members.add_admin_from_env("OFFICE_NAME", "OFFICE_PASSWORD", database, role: office_role)
+    http_config = http.Config { staff_role: office_role }
+    http.serve("127.0.0.1", 8090, http_config, sign_in, http.coded_errors, router => {
+      accounts.add_routes(edit router)
+      devices.add_routes(edit router)
+      stands.add_routes(edit router)
+      earlier_release.add_routes(edit router)
+    }, store: database.upkeep())
+  }
+}
+
+fn either_release() -> u8 {
+  if Env.get("RELEASE") != "earlier" { return main() }
+  serve_as_earlier_release() catch _ { return 1 }
+  0
+}
+
+// The scene begins on an earlier release, and `upgrade` starts today's on its data.
+fn with_earlier_release(scene: fn()) {
+  scenarios.run(either_release, settings: office_settings + ["RELEASE=earlier"], scene)
+}
+
+fn upgrade() { start(["RELEASE=today"]) }
+
+// Two plots of the stand "old", each with a species that has nothing to be seen.
+fn old_uploads() -> List<Text> {
+  second = `[{"species":"DF","diameter":12},{"species":"\u00ad","diameter":20}]`
+  [
+    upload_body(1, plot: 1, `[{"species":"\u200b","diameter":12}]`, stand: "old"),
+    upload_body(2, plot: 2, second, stand: "old"),
+  ]
+}
+
+test "an unseen species that the first release saved can be resent, even once it's withdrawn" {
+  with_earlier_release(() => {
+    office = log_in()
+    tablet = add_tablet(office, "t1")
+    for body in old_uploads() { expect tablet.post("/uploads", body).status() == 201 }
+
+    upgrade()
+    lines = stand_lines(office, "old")
+    expect lines.has(",All classes,2,2,17.316,8.149,20.000,0.000")
+    expect lines.last() == "All species,All classes,2,3,30.048,4.584,30.000,10.000"
+    for i, body in old_uploads() {
+      again = tablet.post("/uploads", body)
+      expect again.status() == 200 and again.body == "\{\"device\":\"t1\",\"sequence\":{i + 1}}"
+    }
+
+    expect stand_lines(office, "old") == lines
+
+    expect office.delete("/devices/t1/uploads/1").status() == 204
+    expect tablet.post("/uploads", old_uploads()[0]).status() == 200
+    plots = office.get("/stands/old/plots")
+    expect plots.int_at("items.size") == 1 and plots.int_at("items.0.plot") == 2
+  })
+}
+
+// Returns the field that a 400 names, and what it says of it.
+fn problem_in(reply: Reply) -> (Text, Text) {
+  expect reply.status() == 400 and reply.text_at("error") == "bad_request"
+  field = reply.text_at("field")
+  (field, reply.text_at("message").trim_prefix("{field}: "))
+}
+
+const bad_length = "must be 1 to 60 characters"
+
+test "an unseen species is refused in anything but a resend, ahead of any 409" {
+  with_earlier_release(() => {
+    office = log_in()
+    (one, two) = (add_tablet(office, "t1"), add_tablet(office, "t2"))
+    for body in old_uploads() { expect one.post("/uploads", body).status() == 201 }
+
+    upgrade()
+    (first, saved) = (old_uploads()[0], stored_rows("uploads"))
+    for (tablet, body, tree) in [
+      (one, upload_body(3, plot: 3, trees_of(["\u{200b}"]), stand: "old"), 0),
+      (one, upload_body(3, plot: 3, trees_of(["DF", "\u{0}", "\u{ad}"]), stand: "old"), 1),
+      (one, first.replace(":12", ":13"), 0),
+      (one, first.replace("200b", "200c"), 0),
+      (two, first, 0),
+    ] {
+      expect problem_in(tablet.post("/uploads", body)) == ("trees[{tree}].species", bad_length)
+    }
+
+    expect is_refused(
+      one.post("/uploads", upload_body(2, plot: 2, stand: "old")),
+      "sequence_reused",
+    )
+    expect stored_rows("uploads") == saved
   })
 }
 
