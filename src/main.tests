@@ -16,9 +16,9 @@ import server/verbs { Verbs }
 import ./cruise_model { Device, Model, Number, Sent, ShownTable, Stand }
 import ./earlier_release
 import ./sale_model { Outcome, ShownSale }
-import ./spellings { Kind, Spelling }
-import ./state { PlotNumber, SavedUpload, Upload }
-import ./tally { Tally }
+import ./spellings { Kind, Pieces, Spelling }
+import ./state { PlotNumber, SavedUpload, Sequence, Upload }
+import ./tally { Diameter, Factor, Tally }
 
 with scenarios
 
@@ -1391,6 +1391,48 @@ test "an unseen species that the first release saved can be resent, even once it
     expect tablet.post("/uploads", old_uploads()[0]).status() == 200
     plots = office.get("/stands/old/plots")
     expect plots.int_at("items.size") == 1 and plots.int_at("items.0.plot") == 2
+  })
+}
+
+data OldUpload {
+  plot: PlotNumber,
+  factor: Factor,
+  trees: List<(Pieces, Diameter)>,
+  withdrawn: Bool,
+} where trees.size <= 3
+
+fn OldUpload.body(self, sequence: Sequence) -> Text {
+  trees = @trees.map(((pieces, diameter)) => {
+    "\{\"species\":{json.quote(spellings.text_of(pieces))},\"diameter\":{diameter}}"
+  })
+
+  upload_body(sequence, @plot, "[{trees.join(",")}]", stand: "Old-{sequence}")
+    .replace(`factor":20`, "factor\":{@factor}")
+}
+
+type OldUploads = List<OldUpload> where it.size <= 12
+
+test "whatever an earlier release acknowledged, its resend gets 200 and changes nothing" (
+  drawn: OldUploads,
+) {
+  set_time_limit(5m)
+  with_earlier_release(() => {
+    office = log_in()
+    tablet = add_tablet(office, "t1")
+    statuses = List.filled_by(drawn.size, i => tablet.post("/uploads", drawn[i].body(i)).status())
+
+    upgrade()
+    for i, old_upload in drawn {
+      was_saved = statuses[i] == 201
+      if was_saved and old_upload.withdrawn {
+        expect office.delete("/devices/t1/uploads/{i}").status() == 204
+      }
+
+      saved = stored_rows("uploads")
+      expect tablet.post("/uploads", old_upload.body(i)).status()
+        == if was_saved { 200 } else { 400 }
+      expect stored_rows("uploads") == saved
+    }
   })
 }
 

@@ -39,6 +39,28 @@ pub fn Spelling.text(self) -> Text {
   letters.join("")
 }
 
+// A part of any text at all. Most parts are characters that spelling drops, joins or lengthens.
+pub type Piece = unseen(u16) | space(u8) | awkward(u8) | other(Char)
+
+// A text is some pieces, each so many times over, and is often near the limit of 60 characters.
+pub type Times = Int where 1 <= it <= 61
+pub type Pieces = List<(Piece, Times)> where 1 <= it.size <= 4
+
+const awkward_chars: List<Char> = "ßﬃΐǰŉᾷİıe\u{301}\u{307}\u{323}\u{345}\u{958}".char_list()
+
+pub fn text_of(pieces: Pieces) -> Text {
+  pieces.map(((piece, times)) => "{piece.char()}".repeat(times)).join("")
+}
+
+fn Piece.char(self) -> Char {
+  match self {
+    :unseen(pick) => unseen_chars[Int(pick) % unseen_chars.size]
+    :space(pick) => space_chars[Int(pick) % space_chars.size]
+    :awkward(pick) => awkward_chars[Int(pick) % awkward_chars.size]
+    :other(c) => c
+  }
+}
+
 fn spaces(picks: [u8]) -> Text {
   picks.map(pick => "{space_chars[Int(pick) % space_chars.size]}").join("")
 }
