@@ -7,7 +7,9 @@ None.
 1. Each counted tree stands for the factor divided by its own basal area, in trees per acre. So on
    each plot, trees per acre times basal area per tree adds up to the factor times the count.
 2. Every diameter falls into exactly one two-inch class, and one on a boundary goes to the upper.
-3. An upload that's resent with the same device and sequence number changes nothing.
+3. An upload that's resent with the same device and sequence number changes nothing. A resend of any
+   upload that any release acknowledged gets 200. So a release that tightens a limit on uploads
+   applies it only to those that aren't resends.
 4. A stand with a single plot reports no standard error, rather than zero.
 5. No plot is counted twice, and a plot with no trees of some kind counts as a zero for that kind.
 6. A tally that the server has acknowledged is never lost or altered.
@@ -44,8 +46,8 @@ None.
   the office withdraws the tally that's there.
 - An upload that's refused doesn't use up its sequence number, so it may be saved if it's sent later.
   Of two refused corrections, whichever is resent first after a withdrawal is saved, even the older.
-- An upload with several reasons to be refused gets the first of `sequence_reused`, `plot_taken`,
-  `stand_full` and `device_full`.
+- An upload with several reasons to be refused gets the first of a 400, `sequence_reused`,
+  `plot_taken`, `stand_full` and `device_full`.
 - No route shows or restores a withdrawn tally. A tablet that kept its copy can upload it again under
   a new sequence number.
 - A stand exists while it has a plot that isn't withdrawn. Nobody creates it first.
@@ -54,6 +56,8 @@ None.
 - A species is any text of up to 60 characters that isn't blank. Its case and the spaces around it
   are ignored, and it's shown in capitals. A table also leaves out characters that can't be seen, and
   takes any run of spaces or line breaks as one space. The list of plots shows those as they came.
+- A species with nothing that can be seen is blank, and gets 400 in anything but a resend. Trees that
+  the first release saved with one still count, in rows whose species is empty. No alias can name them.
 - There's no list of species, so `DF` and `D F`, `12` and `012`, or a Latin and a Cyrillic `C` get
   separate rows, with no warning, unless the office makes one an alias of the other.
 - The sheet puts a ' before a species that a spreadsheet would run or turn into a number, such as `=A`

@@ -113,18 +113,20 @@ Proved of the figures:
   cells read back as the same figures, and are blank where a standard error is missing.
 
 Proved of uploads:
-- Receiving an upload whose device and sequence number are already saved changes nothing. An upload
-  is only reported as saved or resent if it's in the data, and one that's refused leaves no trace.
-- A new upload is saved, and not as withdrawn, just when its plot is free and its stand and its
-  device are within their quotas. The store's totals of trees, which two of those quotas use, are
-  only tested.
+- Receiving an upload whose device and sequence number are already saved changes nothing, and if it
+  has the same tally, it's reported as resent, even once it's withdrawn or with a blank species. An
+  upload is only reported as saved or resent if it's in the data, and one that's refused leaves no
+  trace.
+- A new upload is saved, and not as withdrawn, just when it has no blank species, its plot is free, and
+  its stand and its device are within their quotas. Which species are blank is only tested, and so are
+  the store's totals of trees, which two of those quotas use.
 - No route removes or alters a saved upload, except to mark it as withdrawn, and none undoes that.
 - No route saves an upload unless its caller's key is among that device's live keys, or withdraws
   one unless its caller has the office's role. Identifying the caller is only tested.
 - Every route asks for the office's role, except the tablets' two, `/login`, `/logout`, `/password`
   and `/healthz`. That the server is started with just those routes and that role is only tested.
 - The reply to an upload gives away nothing that's stored, beyond the outcome: saved, resent, or
-  which of the four refusals. Nothing is proved of how long a reply takes.
+  which of the five refusals. Nothing is proved of how long a reply takes.
 - A tablet's highest sequence number is the highest of its own.
 
 Proved of sales:
@@ -165,6 +167,8 @@ Only tested:
 - The routes, and ignoring the case of names. Drawn runs of uploads, resends, withdrawals, new keys
   and power failures are compared with a model through the routes, including the lists of stands and
   plots.
+- That a resend of what an earlier release saved is read as the same tally, and so gets 200. The tests'
+  old data comes from a copy of the first release's rules for species, and not from its build.
 - That species which differ only in case, spacing or unseen characters share their rows, and that
   others don't.
 - The JSON's names and nulls, and the sheet's headings and quoting.

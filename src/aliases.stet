@@ -24,7 +24,9 @@ fn view_of(aliases: Aliases) -> ListView {
 
 fn show_aliases(_: Staff<Text>) -> ListView { view_of(database.state().aliases()) }
 
-data SentAlias { code: Species, species: Species }
+type SentName = Species where not species.is_blank(it), "must be 1 to 60 characters"
+
+data SentAlias { code: SentName, species: SentName }
 
 type SentAliases = List<SentAlias> where it.size <= max_aliases
 

@@ -1,8 +1,11 @@
 // Decides what becomes of an upload.
+import ./species
 import ./state { SavedUpload, State, Upload, UploadId }
 
 pub type Outcome = saved | resent | refused(Refusal)
-pub type Refusal = sequence_reused | plot_taken | stand_full | device_full
+
+// A blank species comes with the position of its tree.
+pub type Refusal = blank_species(Int) | sequence_reused | plot_taken | stand_full | device_full
 
 pub type Quota = Int where 0 <= it <= 1 << 50  // The store counts no higher.
 
@@ -23,10 +26,17 @@ pub fn receive(
   quotas: Quotas = Quotas {},
 ) -> Outcome {
   // An upload with a device and sequence number that are already saved changes nothing, whatever
-  // it holds. It's acknowledged only if it holds the same.
+  // it holds. It's acknowledged just when it holds the same, even if it couldn't be saved today.
   claim if (old state).uploads.row(id) is some(first) {
     identical(state, old state)
-      and result == if first.upload == upload { :resent } else { :refused(:sequence_reused) }
+      and result
+        == if first.upload == upload {
+          :resent
+        } else if first_blank_species(upload) is some(tree) {
+          :refused(:blank_species(tree))
+        } else {
+          :refused(:sequence_reused)
+        }
   }
 
   // Whatever is acknowledged is there, as it was sent, and a refusal leaves no trace.
@@ -48,7 +58,9 @@ pub fn receive(
   // A new upload is saved unless there's a reason to refuse it, and a refusal gives the first one.
   claim if (old state).uploads.row(id) is none {
     result
-      == if is_plot_taken(old state, upload) {
+      == if first_blank_species(upload) is some(tree) {
+        :refused(:blank_species(tree))
+      } else if is_plot_taken(old state, upload) {
         :refused(:plot_taken)
       } else if is_stand_full(old state, upload, quotas) {
         :refused(:stand_full)
@@ -59,15 +71,22 @@ pub fn receive(
       }
   }
 
-  if state.uploads.get(id) is some(earlier) {
-    return if earlier.upload == upload { :resent } else { :refused(:sequence_reused) }
-  }
+  earlier = state.uploads.get(id)
+  if earlier?.upload == upload { return :resent }
 
+  if first_blank_species(upload) is some(tree) { return :refused(:blank_species(tree)) }
+  if earlier is not none { return :refused(:sequence_reused) }
   if not plot_is_free(state, upload) { return :refused(:plot_taken) }
   if not stand_has_room(state, upload, quotas) { return :refused(:stand_full) }
   if not device_has_room(state, id.0, upload, quotas) { return :refused(:device_full) }
   state.uploads.insert(id, SavedUpload { upload, received_at: now })
   :saved
+}
+
+fn first_blank_species(upload: Upload) -> Int? {
+  claim (result is none) == every tree in upload.tally.trees { not species.is_blank(tree.species) }
+
+  upload.tally.trees.find_where(tree => species.is_blank(tree.species))
 }
 
 spec fn is_plot_taken(state: State, upload: Upload) -> Bool {

@@ -1,9 +1,13 @@
 // How a species is spelled where it's saved, and in a stand's table.
 import unicode
 
-// A species as a cruiser typed it.
+// A species as a cruiser typed it. Every resend has to get past this, whichever release saved its
+// upload, so it can't be made stricter. A rule for new uploads goes in `intake.receive`.
 pub type Species = Text
-  where it.char_count() <= 60 and not as_seen(it).is_empty(), "must be 1 to 60 characters"
+  where it.char_count() <= 60 and not unicode.trim(it).is_empty(), "must be 1 to 60 characters"
+
+// Whether there's nothing in it that can be seen.
+pub fn is_blank(text: Str) -> Bool { text.chars.all(c => c.is_space() or is_unseen(c)) }
 
 // The spelling that's saved, so that "df" and "DF " are one species. Species codes are written in
 // capitals. A resend is compared with what was saved, so this has to stay as it is.

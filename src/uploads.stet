@@ -87,6 +87,8 @@ fn response_for(outcome: intake.Outcome, id: UploadId) -> Response {
 
 fn refusal_error(reason: Refusal) -> error.Error {
   match reason {
+    :blank_species(tree) =>
+      error.with_field(error.bad_request("must be 1 to 60 characters"), "trees[{tree}].species")
     :sequence_reused => error.conflict(
       "this device has used that sequence number for a different tally",
       code: "sequence_reused",
