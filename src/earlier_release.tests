@@ -4,15 +4,17 @@ import error
 import json { Json }
 import unicode
 import server/api_keys
-import server/http { Request, Response, SignedIn }
+import server/http { Request, Response, SignedIn, Staff }
 import server/verbs { Verbs }
-import ./state { database, PlotNumber, SavedUpload, Sequence, Upload }
+import ./state { Aliases, database, PlotNumber, SavedUpload, Sequence, Upload }
 import ./tally { Diameter, Factor, Tally, Tree }
 
 pub fn add_routes(edit router: http.Router<Text>) {
   router.with(http.Options { caller_kinds: ["team_key"], max_body: 512 << 10 }, group => {
     group.write("POST /uploads", upload)
   })
+
+  router.write("PUT /species/aliases", put_aliases)
 }
 
 // This is the first release's, which accepted every species that any later one has.
@@ -41,5 +43,15 @@ fn upload(caller: SignedIn<Text>, request: Request, sent: SentUpload) -> Respons
     saved = SavedUpload { upload: new_upload, received_at: tx.now }
     state.uploads.insert((device, sent.sequence), saved)
     http.empty(201)
+  })
+}
+
+data SavedList is Json { aliases: Aliases }
+
+// This takes the list as it was saved, where a name's capitals could be over 60 characters.
+fn put_aliases(caller: Staff<Text>, request: Request, list: SavedList) -> Response {
+  database.write(request, caller, (state, _) => {
+    state.set_aliases(list.aliases)
+    http.empty(200)
   })
 }

@@ -483,6 +483,15 @@ fn outcome_in(reply: Reply) -> Outcome {
   (reply.status(), if reply.status() >= 400 { reply.text_at("error") } else { none })
 }
 
+// Returns the field that a 400 names, and what it says of it.
+fn problem_in(reply: Reply) -> (Text, Text) {
+  expect reply.status() == 400 and reply.text_at("error") == "bad_request"
+  field = reply.text_at("field")
+  (field, reply.text_at("message").trim_prefix("{field}: "))
+}
+
+const bad_length = "must be 1 to 60 characters"
+
 fn expect_alias_put(office: TestClient, edit model: Model, aliases: cruise_model.Aliases) {
   typed = aliases.map(alias => (alias.code.code.lower_ascii(), " {alias.species.code}"))
   expect put_aliases(office, typed).status() == model.put_aliases(aliases)
@@ -1082,7 +1091,7 @@ test "a bad list of aliases is refused whole" {
   })
 }
 
-test "the longest list of aliases fits, even if it's escaped or its capitals are longer" {
+test "the longest list of aliases fits, even if it's escaped" {
   with_server(() => {
     office = log_in()
     longest =
@@ -1090,11 +1099,29 @@ test "the longest list of aliases fits, even if it's escaped or its capitals are
     escaped = aliases_body(longest).replace("🌲", `\ud83c\udf32`)
     expect office.put("/species/aliases", escaped).status() == 200
     expect office.get("/species/aliases").body == aliases_body(longest)
+  })
+}
 
-    expect put_aliases(office, [("ß".repeat(60), "ash")]).status() == 200
+const too_long_as_shown = "must be 1 to 60 characters as it's shown, in capitals"
+
+test "an alias has at most 60 characters, both as it's sent and as it's shown" {
+  with_server(() => {
+    office = log_in()
+    shown = aliases_body([("S".repeat(60), "DF")])
+    expect put_aliases(office, [("ß".repeat(30), "DF")]).body == shown
+    again = office.put("/species/aliases", shown)
+    expect again.status() == 200 and again.body == shown
+
+    expect problem_in(put_aliases(office, [("ß".repeat(31), "DF")]))
+      == ("aliases[0].code", too_long_as_shown)
+    expect problem_in(put_aliases(office, [("X", "ﬃ".repeat(21))]))
+      == ("aliases[0].species", too_long_as_shown)
+    expect problem_in(put_aliases(office, [("A", "DF"), ("X" + " ".repeat(60), "DF")]))
+      == ("aliases[1].code", bad_length)
+
     power_loss()
     start([])
-    expect office.get("/species/aliases").body == aliases_body([("S".repeat(120), "ASH")])
+    expect office.get("/species/aliases").body == shown
   })
 }
 
@@ -1342,7 +1369,7 @@ fn serve_as_earlier_release() {
     http.serve("127.0.0.1", 8090, http_config, sign_in, http.coded_errors, router => {
       accounts.add_routes(edit router)
       devices.add_routes(edit router)
-      stands.add_routes(edit router)
+      sales.add_routes(edit router)
       earlier_release.add_routes(edit router)
     }, store: database.upkeep())
   }
@@ -1436,15 +1463,6 @@ test "whatever an earlier release acknowledged, its resend gets 200 and changes 
   })
 }
 
-// Returns the field that a 400 names, and what it says of it.
-fn problem_in(reply: Reply) -> (Text, Text) {
-  expect reply.status() == 400 and reply.text_at("error") == "bad_request"
-  field = reply.text_at("field")
-  (field, reply.text_at("message").trim_prefix("{field}: "))
-}
-
-const bad_length = "must be 1 to 60 characters"
-
 test "an unseen species is refused in anything but a resend, ahead of any 409" {
   with_earlier_release(() => {
     office = log_in()
@@ -1468,6 +1486,30 @@ test "an unseen species is refused in anything but a resend, ahead of any 409" {
       "sequence_reused",
     )
     expect stored_rows("uploads") == saved
+  })
+}
+
+test "an alias that an earlier release saved still shows and counts, though it's now too long" {
+  with_earlier_release(() => {
+    office = log_in()
+    tablet = add_tablet(office, "t1")
+    (long, shown) = ("ß".repeat(60), "S".repeat(120))
+    expect tablet.post("/uploads", upload_body(1, plot: 1, trees_of([long]))).status() == 201
+    expect put_aliases(office, [(shown, "ASH")]).status() == 200
+    _ = office.put("/sales/sold", sale_body([("north", "30")]))
+    expect office.post("/sales/sold/close", "").status() == 200
+    reported = table_and_sheet(office, "sold")
+    expect sale_lines(office, "sold")[0].starts_with("ASH,12,")
+
+    upgrade()
+    expect tablet.post("/uploads", upload_body(2, plot: 2, trees_of([long]))).status() == 201
+    expect problem_in(put_aliases(office, [(shown, "ASH")])) == ("aliases[0].code", bad_length)
+    expect office.get("/species/aliases").body == aliases_body([(shown, "ASH")])
+    expect species_totals(office) == [("ASH", 2)]
+
+    expect put_aliases(office, []).status() == 200
+    expect species_totals(office) == [(shown, 2)]
+    expect table_and_sheet(office, "sold") == reported
   })
 }
 
