@@ -1125,6 +1125,42 @@ test "an alias has at most 60 characters, both as it's sent and as it's shown" {
   })
 }
 
+type DrawnNames = List<Pieces> where it.size <= 8
+
+// Returns the name that a table gives this species, or none if an upload can't have it.
+fn name_in_table(office: TestClient, tablet: TestClient, plot: Int, species: Text) -> Text? {
+  body = upload_body(plot, plot, trees_of([species]), stand: "s{plot}")
+  if tablet.post("/uploads", body).status() == 400 { return none }
+  office.get("/stands/s{plot}/table").text_at("rows.0.species")
+}
+
+test "an alias is accepted just if a table shows it in 60 characters, and can then be sent back" (
+  names: DrawnNames,
+) {
+  set_time_limit(5m)
+  with_server(() => {
+    office = log_in()
+    tablet = add_tablet(office, "t1")
+    for i, pieces in names {
+      typed = spellings.text_of(pieces)
+      _ = put_aliases(office, [])
+      in_table = name_in_table(office, tablet, i, typed)
+      for (field, entry) in [("code", (typed, Text("FIR"))), ("species", (Text("FIR"), typed))] {
+        before = office.get("/species/aliases").body
+        reply = put_aliases(office, [entry])
+        if in_table is some(name) and name.char_count() <= 60 {
+          expect reply.status() == 200 and reply.text_at("aliases.0.{field}") == name
+          expect office.get("/species/aliases").body == reply.body
+          expect office.put("/species/aliases", reply.body).body == reply.body
+        } else {
+          expect problem_in(reply).0 == "aliases[0].{field}"
+          expect office.get("/species/aliases").body == before
+        }
+      }
+    }
+  })
+}
+
 fn cruise_m(tablet: TestClient) {
   cruise(tablet, "m", factor: "20", first: 1, ["DF DF", "DF WH", "PSME PSME", "202 PSME:16"])
 }

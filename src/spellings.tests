@@ -52,7 +52,7 @@ pub fn text_of(pieces: Pieces) -> Text {
   pieces.map(((piece, times)) => "{piece.char()}".repeat(times)).join("")
 }
 
-fn Piece.char(self) -> Char {
+pub fn Piece.char(self) -> Char {
   match self {
     :unseen(pick) => unseen_chars[Int(pick) % unseen_chars.size]
     :space(pick) => space_chars[Int(pick) % space_chars.size]
