@@ -29,6 +29,7 @@ None.
     species.
 15. Aliases lose no tree and count none twice, so the rows for all species are the same with and
     without them.
+16. A list of aliases that's accepted can be sent back as it's shown, and stays the same.
 
 ## Other rules
 - There's one office, and its account can use every office route. Starting the server with another
@@ -106,9 +107,11 @@ None.
 - There's one list for all stands, of up to 100 entries. No code comes twice, or is the species of any
   entry, including its own. A PUT of anything else gets 400, and the list stays as it was. A body
   of over 256 KiB, which no list needs, gets 413.
-- A code or a species is any text that an upload may have as a species, and needn't be in any tally.
-  Both are compared and shown as a table spells species, and the list is in a table's order of codes.
-  The 60 characters are counted as they're sent, though capitals can be longer, as `SS` is for `ß`.
+- A code or a species is any text that a new upload may have as a species, and that's also shown with
+  60 characters at most. It needn't be in any tally. Both are compared and shown as a table spells
+  species, and the list is in a table's order of codes.
+- A longer name that an earlier release saved still shows and counts, in the list or in a closed sale.
+  The office has to take it out or shorten it to put that list again.
 - In tables and sheets, a tree that was tallied under a code counts as that code's species, whenever
   it was uploaded, for as long as the code is in the list. The list of plots shows what the crew sent,
   and a resend is compared with that.

@@ -24,7 +24,11 @@ fn view_of(aliases: Aliases) -> ListView {
 
 fn show_aliases(_: Staff<Text>) -> ListView { view_of(database.state().aliases()) }
 
-type SentName = Species where not species.is_blank(it), "must be 1 to 60 characters"
+// The office edits its list by sending it back, so a name has to fit as it's shown too. Capitals
+// can be longer, as SS is for ß. A list that's already saved may have longer names.
+type SentName = Species
+  where not species.is_blank(it), "must be 1 to 60 characters",
+    spelled(it).char_count() <= 60, "must be 1 to 60 characters as it's shown, in capitals"
 
 data SentAlias { code: SentName, species: SentName }
 
