@@ -62,6 +62,20 @@ fn add_tablet(office: TestClient, device: Str) -> TestClient {
   as_user(device).with_header("authorization", "Bearer {issue_key(office, device)}")
 }
 
+test "a second key is refused with what to do about it, and the first still works" {
+  with_server(() => {
+    office = log_in()
+    tablet = add_tablet(office, "t1")
+    refused = office.post("/devices/t1/key", "")
+    expect is_refused(refused, "too_many_keys")
+    expect refused.text_at("message") == "this device already has a key, so revoke that one first"
+    expect tablet.post("/uploads", upload_body(1, plot: 1)).status() == 201
+
+    expect office.delete("/devices/t1/key").status() == 204
+    expect office.post("/devices/t1/key", "").status() == 201
+  })
+}
+
 const one_fir = `[{"species":"DF","diameter":12}]`
 
 fn upload_body(sequence: Int, plot: Int, trees: Str = one_fir, stand: Str = "north") -> Text {
