@@ -76,6 +76,34 @@ test "a second key is refused with what to do about it, and the first still work
   })
 }
 
+// These refusals come from libraries, whose words may be meant for a programmer.
+test "no refusal about an account or a key names a setting in the code" {
+  with_server(() => {
+    office = log_in()
+    once = office.with_header("idempotency-key", "a-key-that-is-used-twice")
+    expect once.post("/devices/t1/key", "").status() == 201
+    var refusals: List<Reply> = [
+      once.post("/devices/t1/key", ""),
+      office.post("/devices/t1/key", ""),
+      office.get("/uploads/progress"),
+      anonymous().get("/devices"),
+    ]
+    for weak in ["short", "password", "x".repeat(5_000), "x".repeat(70_000)] {
+      body = json.object().put("password", "tall timber sale").put("new_password", weak).finish()
+      refusals.push(office.put("/password", body))
+    }
+
+    wait(11m)
+    refusals.push(office.post("/devices/t2/key", ""))
+    refusals.push(office.post("/devices/t1/key", `{"password":"tall timber sale"}`))
+    refusals.push(office.post("/devices/t2/key", `{"password":"a wrong guess"}`))
+    refusals.push(anonymous().post("/login", `{"name":"office","password":"a wrong guess"}`))
+    for reply in refusals {
+      expect 400 <= reply.status() < 500 and not reply.text_at("message").contains("_")
+    }
+  })
+}
+
 const one_fir = `[{"species":"DF","diameter":12}]`
 
 fn upload_body(sequence: Int, plot: Int, trees: Str = one_fir, stand: Str = "north") -> Text {
