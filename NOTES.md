@@ -37,8 +37,8 @@ None.
   account can be removed.
 - A tablet signs an upload by sending its own secret key with it, as a bearer token. One with a live
   key may upload to any stand, and has no quota of its own there.
-- A device has at most one key, so asking for a second gets 409 until the first is revoked. Sequence
-  numbers belong to the device, and carry over to its next key.
+- A device has at most one key, so asking for a second gets 409 `too_many_keys` until the first is
+  revoked. Sequence numbers belong to the device, and carry over to its next key.
 - Sequence and plot numbers are whole numbers from 0. Uploads may come in any order, and with gaps.
 - A resend is recognized for good, even once its upload is withdrawn. It has to list the same trees
   in the same order.

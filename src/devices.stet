@@ -36,7 +36,15 @@ fn issue_key(caller: Staff<Text>, request: Request, device: Name) -> Response {
     },
     rights: :team(name),
     max_keys: 1,
-  )
+  ) catch e {
+    if e.client_code() != "too_many_keys" { fail e }
+
+    // The library's message is about `max_keys`, which the office can't set.
+    fail error.conflict(
+      "this device already has a key, so revoke that one first",
+      code: "too_many_keys",
+    )
+  }
 }
 
 // The device's uploads stay, and so its next key carries on with the same sequence numbers.
