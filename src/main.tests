@@ -1133,6 +1133,31 @@ test "a bad list of aliases is refused whole" {
   })
 }
 
+const repeated_code = "repeats an earlier entry's code"
+const code_is_species = "is also an entry's species"
+
+test "a refused list of aliases names the first entry that's at fault, and says why" {
+  with_server(() => {
+    office = log_in()
+    shown = put_aliases(office, [("ß".repeat(30), "DF")]).body
+    cases: List<(List<(Text, Text)>, Text, Text)> = [
+      ([("TSHE", "WH"), ("PSME", "DF"), ("tshe", "WH")], "aliases[2].code", repeated_code),
+      ([("202", "PSME"), ("PSME", "DF")], "aliases[1].code", code_is_species),
+      ([("PSME", "DF"), ("202", "PSME")], "aliases[0].code", code_is_species),
+      ([("df", "DF")], "aliases[0].code", code_is_species),
+      ([("A", "B"), ("A", "B"), ("C", "A")], "aliases[0].code", code_is_species),
+      ([("A", "B"), ("A", "B"), (" ", "DF")], "aliases[2].code", bad_length),
+      ([("A", "B"), ("A", "B"), ("C", "\u{200b}")], "aliases[2].species", bad_length),
+      ([("A", "A"), ("B", "ß".repeat(31))], "aliases[1].species", too_long_as_shown),
+      (List.filled_by(100, i => ("c{i % 99}", "DF")), "aliases[99].code", repeated_code),
+    ]
+    for (aliases, field, reason) in cases {
+      expect problem_in(put_aliases(office, aliases)) == (field, reason)
+      expect office.get("/species/aliases").body == shown
+    }
+  })
+}
+
 test "the longest list of aliases fits, even if it's escaped" {
   with_server(() => {
     office = log_in()
