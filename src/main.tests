@@ -1158,6 +1158,44 @@ test "a refused list of aliases names the first entry that's at fault, and says 
   })
 }
 
+// Only some names can be both a code and a species, so that a clash is often far down the list.
+type CodeNumber = Int where 0 <= it <= 11
+type SpeciesNumber = Int where 10 <= it <= 15
+type NumberedAliases = List<(CodeNumber, SpeciesNumber)> where it.size <= 10
+
+test "each refusal names the first clash, until the office has removed them all" (
+  drawn: NumberedAliases,
+) {
+  set_time_limit(5m)
+  with_server(() => {
+    office = log_in()
+    var entries = copy drawn, at = 0
+    while at < entries.size {
+      code = entries[at].0
+      is_repeat = entries[..at].any(earlier => earlier.0 == code)
+      if not is_repeat and entries.all(other => other.1 != code) {
+        at += 1
+        continue
+      }
+
+      expect problem_in(put_numbered(office, entries))
+        == ("aliases[{at}].code", if is_repeat { repeated_code } else { code_is_species })
+      _ = entries.remove(at)
+    }
+
+    expect office.get("/species/aliases").body == no_aliases
+    expect put_numbered(office, entries).int_at("aliases.size") == entries.size
+  })
+}
+
+// Each entry writes its names in another way than those beside it.
+fn put_numbered(office: TestClient, entries: NumberedAliases) -> Reply {
+  ways = ["SS", " ß", "s\u{200b}s"]
+  put_aliases(office, List.filled_by(entries.size, at => {
+    ("{ways[at % 3]}{entries[at].0}", "{ways[(at + 1) % 3]}{entries[at].1}")
+  }))
+}
+
 test "the longest list of aliases fits, even if it's escaped" {
   with_server(() => {
     office = log_in()
