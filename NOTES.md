@@ -107,6 +107,9 @@ None.
 - There's one list for all stands, of up to 100 entries. No code comes twice, or is the species of any
   entry, including its own. A PUT of anything else gets 400, and the list stays as it was. A body
   of over 256 KiB, which no list needs, gets 413.
+- The 400 for a clash has the `field` `aliases[N].code`, counting from 0 in the order sent. That's the
+  first entry whose code repeats an earlier entry's, or is any entry's species. The message says which,
+  and a repeat wins if it's both. A blank or overlong code or species is reported before any clash.
 - A code or a species is any text that a new upload may have as a species, and that's also shown with
   60 characters at most. It needn't be in any tally. Both are compared and shown as a table spells
   species, and the list is in a table's order of codes.

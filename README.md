@@ -67,7 +67,7 @@ Log in, give a tablet its key, upload two plots and download the table:
 | `GET /sales/:sale/table` | A stand table over the sale's stands, weighed by their acres. Each row adds totals for the whole sale, and sampling errors as percents at 95%. A 409 has the `error` `stand_not_cruised` or `sale_too_large` |
 | `GET /sales/:sale/table.csv` | The same as a sheet |
 | `POST /sales/:sale/close` | Fixes the table and the sheet for good, with the aliases of that moment. A PUT or a DELETE then gets 409 `sale_closed`, so an amended report is a new sale. The sale is `out_of_date` while other uploads count in its stands than did at closing |
-| `PUT /species/aliases` | Takes `{"aliases": [{"code": "PSME", "species": "DF"}]}`, and replaces the whole list of which codes stand for which species. Stands and open sales follow it, for old uploads and new. An empty list clears it. A code or a species has 1 to 60 characters, both as it's sent and as it's shown in capitals, where `ß` is `SS` |
+| `PUT /species/aliases` | Takes `{"aliases": [{"code": "PSME", "species": "DF"}]}`, and replaces the whole list of which codes stand for which species. Stands and open sales follow it, for old uploads and new. An empty list clears it. A code or a species has 1 to 60 characters, both as it's sent and as it's shown in capitals, where `ß` is `SS`. A 400's `field` says what to put right, as in `aliases[2].code`, counting from 0 |
 | `GET /species/aliases` | That list, in one piece and in the same form, to edit and put again |
 
 Any other list has `items` and `next`. Pass `next` as `?from=` for the next page, and `?limit=` for up to 200
@@ -189,7 +189,8 @@ Only tested:
   outlasts races and failures. Drawn lists are compared with the model, and with a crew that wrote the
   species itself. That a tablet gets the same replies with and without aliases.
 - That an alias is accepted just when it fits both as it's sent and as it's shown, and can then be sent
-  back unchanged. That a longer one from an earlier release still shows and counts.
+  back unchanged. That a longer one from an earlier release still shows and counts. That a refusal
+  names the first entry that clashes.
 - That a closed sale is the same in a later release, by one sale whose bytes are pinned in a test.
 - Stands, sales and aliases that are at their limits, on the built server (test/largest.py). A
   device's quotas are tried only with small limits.

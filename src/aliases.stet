@@ -38,8 +38,21 @@ data SentList is Json { aliases: SentAliases }
 
 fn SentList.to_aliases(self) -> Aliases {
   named = @aliases.map(sent => Alias { code: spelled(sent.code), species: spelled(sent.species) })
-  in_order = Aliases.of(named.sorted_by(each => each.code))
-  error.check_field("aliases", in_order, "can't have a code twice, or one that's also a species")
+  for at, alias in named {
+    if named[..at].any(earlier => earlier.code == alias.code) {
+      fail bad_code(at, "repeats an earlier entry's code")
+    }
+
+    if named.any(other => other.species == alias.code) {
+      fail bad_code(at, "is also an entry's species")
+    }
+  }
+
+  named.sorted_by(each => each.code)
+}
+
+fn bad_code(at: Int, reason: error.Sentence) -> error.Error {
+  error.with_field(error.bad_request(reason), "aliases[{at}].code")
 }
 
 // An upload's species is spelled once to be saved and again for a table, and so is this.
