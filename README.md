@@ -42,6 +42,40 @@ Log in, give a tablet its key, upload two plots and download the table:
 | All species | 14 | 2 | 1 | 10.849 | 10.849 | 10.000 | 10.000 |
 | All species | All classes | 2 | 3 | 37.926 | 7.621 | 30.000 | 10.000 |
 
+## Backups, and moving the data
+
+**Stop the server before you move, copy or restore its data.** If its folder is moved or replaced
+while it runs, an upload can get 201 and yet be missing after a restart, with no warning. If that has
+happened, stop the server, keep both folders, start it on one, and have every tablet resend its uploads.
+
+To take a backup, stop the server with Ctrl-C or SIGTERM, and wait until it has exited. Copy the whole
+data folder to a new one, and then start the server again. Tablets can resend what it missed.
+
+    cp -a data/. backup-2027-01-07 && sync
+
+Keep the copy on another machine too, and as private as the data. To restore it, or to move the data,
+stop the server and start it on a copy. DATA_THERE=1 has it refuse a wrong path, where it would
+otherwise start with no data.
+
+    cp -a backup-2027-01-07/. restored && sync
+    DATA=restored DATA_THERE=1 tmp/main
+
+A restore undoes everything since the backup. Revoked keys and an old password work again, newer keys
+don't, withdrawn tallies count again, and sales that were closed since are no longer closed. So the
+office has to make its changes again, and the tablets have to resend their later uploads. A tally
+that was withdrawn may come back among those, and then has to be withdrawn again.
+
+## Whether uploads can be saved
+
+`GET /healthz` only shows that the server is answering. **It doesn't show whether uploads can be
+saved,** and gives 200 even while every one is refused. A resend's 200 and `GET /uploads/progress` don't
+show it either, since they save nothing. These do:
+
+- **The reply to a new upload.** 201 means that it's saved, and 503 or 507 that the tablet has to send
+  it again later. To check by hand, upload a new plot to a stand that's kept for that, and withdraw it.
+- **The server's log,** on standard error. Watch it for 503 or 507 on `POST /uploads`. Lines such as
+  `store: a write failed` mean trouble with the disk or the data folder.
+
 ## Routes
 
 | For a tablet | |
@@ -177,6 +211,8 @@ Only tested:
   can learn how many trees the others counted there (see the limits above).
 - That an acknowledged tally, withdrawal or revocation outlasts crashes, power loss and a bad disk,
   and that uploads which race or are cut off count once.
+- That a copy of a stopped server's data has its tables and keys, and that `/healthz` gives 200 while
+  the disk is full.
 - That logins and keys let in the right callers, and that a revoked key stops working.
 - A sale's figures, against a plain model in drawn runs through the routes, and against exact
   fractions for the basal area of a sale of 100 stands. That includes that stands are weighed by acres

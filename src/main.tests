@@ -8,8 +8,8 @@ import server/access_test { Customer }
 import server/fakes
 import server/request_search
 import server/scenarios {
-  Reply, TestClient, anonymous, as_user, day, kill, move_clock, power_loss, start, stored_rows,
-  wait,
+  Reply, TestClient, anonymous, as_user, day, kill, main_host, move_clock, power_loss,
+  read_file_bytes, remove_file, send_sigterm, set_disk_fault, start, stored_rows, wait, write_file,
 }
 import server/two_worlds
 import server/verbs { Verbs }
@@ -634,6 +634,23 @@ test "whatever fails, an acknowledged tally is kept and a resend isn't counted t
     start([])
     shown = office.get("/stands/north/table")
     expect shown.int_at("plots") == 3 and shown.int_at("rows.0.trees_counted") == 3
+  })
+}
+
+test "only a new upload shows that nothing can be saved" {
+  with_server(() => {
+    tablet = add_tablet(log_in(), "t1")
+    expect tablet.post("/uploads", upload_body(1, plot: 1)).status() == 201
+
+    set_disk_fault(:full)
+    expect tablet.post("/uploads", upload_body(2, plot: 2)).status() == 507
+    expect anonymous().get("/healthz").status() == 200
+    expect tablet.get("/uploads/progress").status() == 200
+    expect tablet.post("/uploads", upload_body(1, plot: 1)).status() == 200
+
+    set_disk_fault(:ok)
+    wait(1m)
+    expect tablet.post("/uploads", upload_body(2, plot: 2)).status() == 201
   })
 }
 
@@ -1627,6 +1644,28 @@ test "an unseen species is refused in anything but a resend, ahead of any 409" {
       "sequence_reused",
     )
     expect stored_rows("uploads") == saved
+  })
+}
+
+test "a copy of a stopped server's data has the same sheet, keys and resends" {
+  with_earlier_release(() => {
+    office = log_in()
+    tablet = add_tablet(office, "t1")
+    for body in old_uploads() { expect tablet.post("/uploads", body).status() == 201 }
+    upgrade()
+    expect office.delete("/devices/t1/uploads/1").status() == 204
+    sheet = office.get("/stands/old/table.csv").body
+
+    send_sigterm()
+    for path in main_host().edit_disk(disk => disk.files.keys()) {
+      name = path.strip_prefix("data/") else continue
+      write_file("backup/{name}", read_file_bytes(path) else panic("it was just listed"))
+      remove_file(path)
+    }
+
+    start(["DATA=backup", "DATA_THERE=1"])
+    expect office.get("/stands/old/table.csv").body == sheet
+    expect tablet.post("/uploads", old_uploads()[1]).status() == 200
   })
 }
 

@@ -17,8 +17,8 @@ LOGIN = {"name": "office", "password": "tall timber sale"}
 MAX_PLOTS, MAX_TREES, MAX_TREES_PER_PLOT = 10_000, 100_000, 500
 
 
-def start():
-    env = dict(os.environ, OFFICE_NAME=LOGIN["name"], OFFICE_PASSWORD=LOGIN["password"])
+def start(**settings):
+    env = dict(os.environ, OFFICE_NAME=LOGIN["name"], OFFICE_PASSWORD=LOGIN["password"], **settings)
     server = subprocess.Popen([os.environ["PROGRAM"]], env=env, stdout=subprocess.PIPE,
                               stderr=open("server.log", "a"))
     assert server.stdout.readline(), "the server didn't start"
@@ -236,5 +236,13 @@ try:
     assert json.loads(call(office, "GET", "/stands?from=" + "z" * 20_000))["items"] == []
     server.terminate()
     assert server.wait(30) == 0, "the server didn't stop cleanly"
+
+    # A backup that's taken as README.md says has everything.
+    subprocess.run(["cp", "-a", "data/.", "backup"], check=True)
+    server = start(DATA="backup", DATA_THERE="1")
+    assert table_and_sheet(office, "000") == reported
+    for uploads in stands:
+        call(key, "POST", "/uploads", uploads[-1], status=200)
 finally:
     server.kill()
+    server.wait()
