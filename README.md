@@ -117,9 +117,18 @@ and the smaller rules.
 - **An office account can't be removed.** If its password is lost or stolen, a new OFFICE_NAME lets
   the office back in, but the old account and its sessions keep working.
 - **Tallies stay in memory for good,** even withdrawn ones. Within its quotas, one tablet that sends
-  the longest species can store about 700 MB. Once three quarters of the server's memory (STET_MEMORY,
-  or the machine's) is in use, every tablet's new uploads get 507. One tablet can do that to a server
-  with 256 MB. A closed sale stays in memory too, as a list of its uploads and a copy of the aliases.
+  the longest species can store about 700 MB. A closed sale stays in memory too, as a list of its
+  uploads and a copy of the aliases.
+- **Full memory stops uploads and reports.** Once three quarters of the server's memory (STET_MEMORY,
+  or the machine's) is in use, every tablet's new uploads get 507. Near that point, large ones may get
+  503 first. Large tables and sheets get 503 too, even a closed sale's, and even after a restart. With
+  256 MB, about 1,200 uploads of 500 trees with the longest species were enough for that, and the sheet
+  of a closed sale of 10,000 plots got 503. One tablet can send that many.
+  - A tablet that gets 503 or 507 should keep the upload, and send it again later with the same
+    sequence number, until it gets 201 or 200. It should wait at least as long as any `retry-after` says.
+  - The office should restart the server with more memory, as in `STET_MEMORY=1G`, on a machine that
+    has it. Withdrawing tallies frees none. Nothing that was saved is lost, and a closed sale's sheet is
+    then as it was. If a faulty tablet filled it, revoke its key, which works while memory is full.
 
 ## What's proved, and what isn't
 
