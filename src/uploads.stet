@@ -73,6 +73,9 @@ pub fn take_upload(edit state: State, id: UploadId, new_upload: Upload, now: Mom
     result.status == if (old state).uploads.row(id) is none { 201 } else { 200 }
   }
 
+  // A resend is never refused.
+  claim if (old state).uploads.row(id)?.upload == new_upload { succeeds }
+
   response_for(intake.receive(edit state, id, new_upload, now), id)
 }
 
