@@ -48,22 +48,6 @@ pub data Sent {
   trees: List<(Species, Trunk)>,
 } where trees.size <= 4
 
-// A tablet may write the same upload's names in the other case.
-pub fn Sent.trees_json(self, in_other_case: Bool) -> Text {
-  trees = @trees.map(((species, trunk)) => {
-    code = if in_other_case { " {species.code.lower_ascii()}" } else { Text(species.code) }
-    "\{\"species\":\"{code}\",\"diameter\":{trunk.inches}}"
-  })
-
-  "[{trees.join(",")}]"
-}
-
-pub fn Sent.body(self, in_other_case: Bool) -> Text {
-  stand = if in_other_case { @stand.path.upper_ascii() } else { Text(@stand.path) }
-  "\{\"sequence\":{@sequence.value},\"stand\":\"{stand}\",\"plot\":{@plot.value},"
-    + "\"basal_area_factor\":{@gauge.factor},\"trees\":{@trees_json(in_other_case)}}"
-}
-
 pub data Kept { sent: Sent, is_withdrawn: Bool = false }
 pub data Alias { code: Species, species: Species }
 pub type Aliases = List<Alias> where it.size <= 2

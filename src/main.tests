@@ -104,14 +104,30 @@ test "no refusal about an account or a key names a setting in the code" {
   })
 }
 
-const one_fir = `[{"species":"DF","diameter":12}]`
+// Returns a tree's JSON. Its diameter is text, as a factor is below, so that a test can send one
+// that's out of range or written another way.
+fn tree(species: Str, diameter: Str = "12") -> Text {
+  json.object().text("species", species).raw("diameter", diameter).finish()
+}
 
-fn upload_body(sequence: Int, plot: Int, trees: Str = one_fir, stand: Str = "north") -> Text {
-  `{"sequence":`
-    + "{sequence},\"stand\":\"{stand}\",\"plot\":{plot},"
-    + `"basal_area_factor":20,"trees":`
-    + trees
-    + "}"
+fn trees_of(species: [Text]) -> List<Text> { species.map(name => tree(name)) }
+
+const one_fir: List<Text> = [tree("DF")]
+
+fn upload_body(
+  sequence: Int,
+  plot: Int,
+  trees: [Text] = one_fir,
+  stand: Str = "north",
+  factor: Str = "20",
+) -> Text {
+  json.object()
+    .put("sequence", sequence)
+    .text("stand", stand)
+    .put("plot", plot)
+    .raw("basal_area_factor", factor)
+    .raw_list("trees", trees)
+    .finish()
 }
 
 test "a resent upload changes nothing, even after a power loss and a year" {
@@ -174,36 +190,33 @@ test "a plot takes one tally, whatever case its stand is in" {
 test "an upload that's out of range is refused whole" {
   with_server(() => {
     tablet = add_tablet(log_in(), "t1")
-    good = upload_body(1, plot: 1)
     bad_bodies = [
-      good.replace(":12", ":0"),
-      good.replace(":12", ":-12"),
-      good.replace(":12", ":500.01"),
-      good.replace(":12", ":12.999"),
-      good.replace(":20", ":0"),
-      good.replace(":20", ":1000.01"),
-      good.replace("DF", " "),
-      good.replace("DF", "\u{200b}"),
-      good.replace("DF", "x".repeat(61)),
+      upload_body(1, plot: 1, [tree("DF", "0")]),
+      upload_body(1, plot: 1, [tree("DF", "-12")]),
+      upload_body(1, plot: 1, [tree("DF", "500.01")]),
+      upload_body(1, plot: 1, [tree("DF", "12.999")]),
+      upload_body(1, plot: 1, factor: "0"),
+      upload_body(1, plot: 1, factor: "1000.01"),
+      upload_body(1, plot: 1, [tree(" ")]),
+      upload_body(1, plot: 1, [tree("\u{200b}")]),
+      upload_body(1, plot: 1, [tree("x".repeat(61))]),
       upload_body(-1, plot: 1),
       upload_body(1, plot: -1),
       upload_body(1, plot: 1, stand: ""),
       upload_body(1, plot: 1, stand: "a/b"),
-      upload_body(1, plot: 1, "[" + `{"species":"DF","diameter":9},`.repeat(500) + one_fir[1..]),
+      upload_body(1, plot: 1, List.filled(501, tree("DF"))),
     ]
     for body in bad_bodies { expect tablet.post("/uploads", body).status() == 400 }
-    expect tablet.post("/uploads", good).status() == 201
+    expect tablet.post("/uploads", upload_body(1, plot: 1)).status() == 201
   })
 }
 
 // Three plots, one of them empty and one with another gauge.
 fn cruise_north(tablet: TestClient) {
-  first = `[{"species":"DF","diameter":12.0},{"species":"df ","diameter":11},`
-    + `{"species":"WH","diameter":13.0}]`
   for body in [
-    upload_body(1, plot: 1, first),
-    upload_body(2, plot: 2).replace(`factor":20`, `factor":40`),
-    upload_body(3, plot: 3, "[]"),
+    upload_body(1, plot: 1, [tree("DF", "12.0"), tree("df ", "11"), tree("WH", "13.0")]),
+    upload_body(2, plot: 2, factor: "40"),
+    upload_body(3, plot: 3, []),
   ] {
     expect tablet.post("/uploads", body).status() == 201
   }
@@ -277,7 +290,7 @@ test "the office downloads a stand's table as a sheet" {
 test "a single plot's sheet has blank standard errors, and a species can't be a formula" {
   with_server(() => {
     office = log_in()
-    _ = add_tablet(office, "t1").post("/uploads", upload_body(1, plot: 1).replace("DF", "=A1"))
+    _ = add_tablet(office, "t1").post("/uploads", upload_body(1, plot: 1, [tree("=A1")]))
     lines = sheet_lines(office.get("/stands/north/table.csv"))
     expect lines[1] == "'=A1,12,1,1,25.465,,20.000,"
   })
@@ -298,9 +311,9 @@ test "an awkward species and the largest figures read back from the sheet as fro
   with_server(() => {
     office = log_in()
     tablet = add_tablet(office, "t1")
-    trees = `[{"species":"FIR, \"RED\"\nTOP","diameter":0.01}]`
-    _ = tablet.post("/uploads", upload_body(1, plot: 1, trees).replace(":20", ":1000"))
-    _ = tablet.post("/uploads", upload_body(2, plot: 2, "[]"))
+    trees = [tree("FIR, \"RED\"\nTOP", "0.01")]
+    _ = tablet.post("/uploads", upload_body(1, plot: 1, trees, factor: "1000"))
+    _ = tablet.post("/uploads", upload_body(2, plot: 2, []))
 
     as_json = office.get("/stands/north/table")
     cells = csv.rows(office.get("/stands/north/table.csv").body, ',')[1]
@@ -317,7 +330,7 @@ test "species that read the same share their rows" {
     office = log_in()
     tablet = add_tablet(office, "t1")
     for plot, species in ["red oak", "\u{feff}red oak", "red\u{a0}oak", "red  oak\u{200b}"] {
-      body = upload_body(plot, plot).replace("DF", species)
+      body = upload_body(plot, plot, [tree(species)])
       expect tablet.post("/uploads", body).status() == 201
       expect tablet.post("/uploads", body).status() == 200
     }
@@ -329,10 +342,6 @@ test "species that read the same share their rows" {
       "All species,All classes,4,4,25.465,0.000,20.000,0.000",
     ]
   })
-}
-
-fn trees_of(species: [Text]) -> Text {
-  "[" + species.map(name => "\{\"species\":{json.quote(name)},\"diameter\":12}").join(",") + "]"
 }
 
 // Returns each species in the table of the stand "north", and how many trees it has.
@@ -347,10 +356,10 @@ type Spellings = List<Spelling> where it.size <= 40
 test "however its species are written, a table has each under one name" (trees: Spellings) {
   with_server(() => {
     office = log_in()
-    body = upload_body(1, plot: 1, trees_of(trees.map(tree => tree.text())))
+    body = upload_body(1, plot: 1, trees_of(trees.map(spelling => spelling.text())))
     expect add_tablet(office, "t1").post("/uploads", body).status() == 201
 
-    totals = Kind.all.map(kind => (Text(kind.shown), trees.count(tree => tree.kind == kind)))
+    totals = Kind.all.map(kind => (Text(kind.shown), trees.count(each => each.kind == kind)))
     expect species_totals(office) == totals.filter(((_, count)) => count > 0)
   })
 }
@@ -410,7 +419,7 @@ test "a withdrawn tally makes way for its correction, and a resend doesn't bring
     office = log_in()
     tablet = add_tablet(office, "t1")
     wrong = upload_body(1, plot: 1)
-    corrected = upload_body(2, plot: 1).replace("DF", "WH")
+    corrected = upload_body(2, plot: 1, [tree("WH")])
     expect tablet.post("/uploads", wrong).status() == 201
     expect tablet.post("/uploads", corrected).status() == 409
 
@@ -517,8 +526,19 @@ test "any run of uploads, resends and withdrawals matches a plain model" (
   })
 }
 
+// A tablet may write the same upload's names in the other case.
 fn outcome_of(tablets: [TestClient], sent: Sent, in_other_case: Bool) -> (Int, Text?) {
-  outcome_in(tablets[Int(sent.device)].post("/uploads", sent.body(in_other_case)))
+  stand = if in_other_case { sent.stand.path.upper_ascii() } else { Text(sent.stand.path) }
+  trees = drawn_trees(sent, in_other_case)
+  body = upload_body(sent.sequence.value, sent.plot.value, trees, stand, "{sent.gauge.factor}")
+  outcome_in(tablets[Int(sent.device)].post("/uploads", body))
+}
+
+fn drawn_trees(sent: Sent, in_other_case: Bool = false) -> List<Text> {
+  sent.trees.map(((species, trunk)) => {
+    code = if in_other_case { " {species.code.lower_ascii()}" } else { Text(species.code) }
+    tree(code, "{trunk.inches}")
+  })
 }
 
 fn outcome_in(reply: Reply) -> Outcome {
@@ -767,15 +787,13 @@ test "the office pages through sales by name" {
 // too.
 fn cruise(tablet: TestClient, stand: Str, factor: Str, first: Int, plots: [Str]) {
   for i, plot in plots {
-    trees = plot.words().map(tree => {
-      (species, given) = tree.cut(':')
-      inches = given else if species == "WH" { "20" } else { "12" }
-      "\{\"species\":\"{species}\",\"diameter\":{inches}}"
+    trees = plot.words().map(word => {
+      (species, inches) = word.cut(':')
+      tree(species, inches else if species == "WH" { "20" } else { "12" })
     })
 
-    body = upload_body(first + i, plot: first + i, "[{trees.join(",")}]", stand)
-    reply = tablet.post("/uploads", body.replace(`factor":20`, "factor\":{factor}"))
-    expect reply.status() == 201
+    body = upload_body(first + i, plot: first + i, trees, stand, factor)
+    expect tablet.post("/uploads", body).status() == 201
   }
 }
 
@@ -1251,7 +1269,7 @@ type DrawnNames = List<Pieces> where it.size <= 8
 
 // Returns the name that a table gives this species, or none if an upload can't have it.
 fn name_in_table(office: TestClient, tablet: TestClient, plot: Int, species: Text) -> Text? {
-  body = upload_body(plot, plot, trees_of([species]), stand: "s{plot}")
+  body = upload_body(plot, plot, [tree(species)], stand: "s{plot}")
   if tablet.post("/uploads", body).status() == 400 { return none }
   office.get("/stands/s{plot}/table").text_at("rows.0.species")
 }
@@ -1424,8 +1442,8 @@ test "a resend is compared with the species that was sent, whatever the aliases 
     office = log_in()
     tablet = add_tablet(office, "t1")
     _ = put_aliases(office, fir_codes)
-    as_fir = upload_body(1, plot: 1)
-    as_code = as_fir.replace("DF", "PSME")
+    as_fir = upload_body(1, plot: 1, [tree("DF")])
+    as_code = upload_body(1, plot: 1, [tree("PSME")])
     expect tablet.post("/uploads", as_code).status() == 201
     for aliases in [fir_codes, []] {
       _ = put_aliases(office, aliases)
@@ -1439,9 +1457,8 @@ test "a resend is compared with the species that was sent, whatever the aliases 
 fn cruise_as(office: TestClient, crew: Str, plots: [Sent]) {
   tablet = add_tablet(office, crew)
   for i, drawn in plots {
-    body = upload_body(i, plot: i, drawn.trees_json(in_other_case: false), "{crew}-{i % 2}")
-    reply = tablet.post("/uploads", body.replace(`factor":20`, "factor\":{drawn.gauge.factor}"))
-    expect reply.status() == 201
+    body = upload_body(i, plot: i, drawn_trees(drawn), "{crew}-{i % 2}", "{drawn.gauge.factor}")
+    expect tablet.post("/uploads", body).status() == 201
   }
 
   _ = office.put("/sales/{crew}", sale_body([("{crew}-0", "33.33"), ("{crew}-1", "2.5")]))
@@ -1548,10 +1565,9 @@ fn upgrade() { start(["RELEASE=today"]) }
 
 // Two plots of the stand "old", each with a species that has nothing to be seen.
 fn old_uploads() -> List<Text> {
-  second = `[{"species":"DF","diameter":12},{"species":"\u00ad","diameter":20}]`
   [
-    upload_body(1, plot: 1, `[{"species":"\u200b","diameter":12}]`, stand: "old"),
-    upload_body(2, plot: 2, second, stand: "old"),
+    upload_body(1, plot: 1, [tree("\u{200b}")], stand: "old"),
+    upload_body(2, plot: 2, [tree("DF"), tree("\u{ad}", "20")], stand: "old"),
   ]
 }
 
@@ -1587,12 +1603,8 @@ data OldUpload {
 } where trees.size <= 3
 
 fn OldUpload.body(self, sequence: Sequence) -> Text {
-  trees = @trees.map(((pieces, diameter)) => {
-    "\{\"species\":{json.quote(spellings.text_of(pieces))},\"diameter\":{diameter}}"
-  })
-
-  upload_body(sequence, @plot, "[{trees.join(",")}]", stand: "Old-{sequence}")
-    .replace(`factor":20`, "factor\":{@factor}")
+  trees = @trees.map(((pieces, diameter)) => tree(spellings.text_of(pieces), "{diameter}"))
+  upload_body(sequence, @plot, trees, stand: "Old-{sequence}", factor: "{@factor}")
 }
 
 type OldUploads = List<OldUpload> where it.size <= 12
@@ -1628,15 +1640,15 @@ test "an unseen species is refused in anything but a resend, ahead of any 409" {
     for body in old_uploads() { expect one.post("/uploads", body).status() == 201 }
 
     upgrade()
-    (first, saved) = (old_uploads()[0], stored_rows("uploads"))
-    for (tablet, body, tree) in [
-      (one, upload_body(3, plot: 3, trees_of(["\u{200b}"]), stand: "old"), 0),
+    saved = stored_rows("uploads")
+    for (tablet, body, at) in [
+      (one, upload_body(3, plot: 3, [tree("\u{200b}")], stand: "old"), 0),
       (one, upload_body(3, plot: 3, trees_of(["DF", "\u{0}", "\u{ad}"]), stand: "old"), 1),
-      (one, first.replace(":12", ":13"), 0),
-      (one, first.replace("200b", "200c"), 0),
-      (two, first, 0),
+      (one, upload_body(1, plot: 1, [tree("\u{200b}", "13")], stand: "old"), 0),
+      (one, upload_body(1, plot: 1, [tree("\u{200c}")], stand: "old"), 0),
+      (two, old_uploads()[0], 0),
     ] {
-      expect problem_in(tablet.post("/uploads", body)) == ("trees[{tree}].species", bad_length)
+      expect problem_in(tablet.post("/uploads", body)) == ("trees[{at}].species", bad_length)
     }
 
     expect is_refused(
@@ -1674,7 +1686,7 @@ test "an alias that an earlier release saved still shows and counts, though it's
     office = log_in()
     tablet = add_tablet(office, "t1")
     (long, shown) = ("ß".repeat(60), "S".repeat(120))
-    expect tablet.post("/uploads", upload_body(1, plot: 1, trees_of([long]))).status() == 201
+    expect tablet.post("/uploads", upload_body(1, plot: 1, [tree(long)])).status() == 201
     expect put_aliases(office, [(shown, "ASH")]).status() == 200
     _ = office.put("/sales/sold", sale_body([("north", "30")]))
     expect office.post("/sales/sold/close", "").status() == 200
@@ -1682,7 +1694,7 @@ test "an alias that an earlier release saved still shows and counts, though it's
     expect sale_lines(office, "sold")[0].starts_with("ASH,12,")
 
     upgrade()
-    expect tablet.post("/uploads", upload_body(2, plot: 2, trees_of([long]))).status() == 201
+    expect tablet.post("/uploads", upload_body(2, plot: 2, [tree(long)])).status() == 201
     expect problem_in(put_aliases(office, [(shown, "ASH")])) == ("aliases[0].code", bad_length)
     expect office.get("/species/aliases").body == aliases_body([(shown, "ASH")])
     expect species_totals(office) == [("ASH", 2)]
@@ -1757,12 +1769,12 @@ test "a tablet whose plot is taken can't tell by whom, or what they counted" {
     office = log_in()
     (one, two, ten) =
       (add_tablet(office, "t1"), add_tablet(office, "t2"), add_tablet(office, "t10"))
-    two_hemlocks = `[{"species":"WH","diameter":30},{"species":"WH","diameter":8}]`
+    two_hemlocks = [tree("WH", "30"), tree("WH", "8")]
     _ = worlds.secretly_either(
       owner: office,
       outsiders: [one, anonymous()],
       () => ten.post("/uploads", upload_body(7, plot: 1)),
-      () => two.post("/uploads", upload_body(3, plot: 1, two_hemlocks).replace(":20", ":40")),
+      () => two.post("/uploads", upload_body(3, plot: 1, two_hemlocks, factor: "40")),
     )
 
     // Even an exact guess of the other's upload is only told that the plot is taken.
@@ -1796,7 +1808,7 @@ test "a tablet can't tell that its stand is in a sale, whether that's open or cl
     })
 
     expect tablet.post("/uploads", upload_body(4, plot: 4)).status() == 201
-    expect tablet.post("/uploads", upload_body(3, plot: 3, "[]")).status() == 200
+    expect tablet.post("/uploads", upload_body(3, plot: 3, [])).status() == 200
     expect tablet.post("/uploads", upload_body(5, plot: 1)).text_at("error") == "plot_taken"
     expect office.delete("/devices/t1/uploads/1").status() == 204
     expect tablet.post("/uploads", upload_body(5, plot: 1)).status() == 201
@@ -1808,7 +1820,7 @@ test "a tablet can't tell that there are aliases" {
   two_worlds.run(with_server, worlds => {
     office = log_in()
     tablet = add_tablet(office, "t1")
-    as_code = upload_body(1, plot: 1).replace("DF", "PSME")
+    as_code = upload_body(1, plot: 1, [tree("PSME")])
     _ = tablet.post("/uploads", as_code)
     _ = worlds.secretly(owner: office, outsiders: [tablet, anonymous()], () => {
       put_aliases(office, fir_codes)
@@ -1816,7 +1828,7 @@ test "a tablet can't tell that there are aliases" {
 
     expect tablet.post("/uploads", as_code).status() == 200
     expect is_refused(tablet.post("/uploads", upload_body(1, plot: 1)), "sequence_reused")
-    expect tablet.post("/uploads", upload_body(2, plot: 2).replace("DF", "202")).status() == 201
+    expect tablet.post("/uploads", upload_body(2, plot: 2, [tree("202")])).status() == 201
   })
 }
 
