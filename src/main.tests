@@ -40,7 +40,7 @@ test "a device gets one key, whatever case its name is in, even after a crash" {
 
     kill()
     start([])
-    expect office.post("/devices/TABLET-1/key", "").status() == 409
+    expect outcome_in(office.post("/devices/TABLET-1/key", "")) == (409, "too_many_keys")
   })
 }
 
@@ -67,7 +67,7 @@ test "a second key is refused with what to do about it, and the first still work
     office = log_in()
     tablet = add_tablet(office, "t1")
     refused = office.post("/devices/t1/key", "")
-    expect is_refused(refused, "too_many_keys")
+    expect outcome_in(refused) == (409, "too_many_keys")
     expect refused.text_at("message") == "this device already has a key, so revoke that one first"
     expect tablet.post("/uploads", upload_body(1, plot: 1)).status() == 201
 
@@ -145,7 +145,7 @@ test "a resent upload changes nothing, even after a power loss and a year" {
     expect again.status() == 200 and again.body == first.body
 
     different = tablet.post("/uploads", upload_body(1, plot: 2))
-    expect different.status() == 409 and different.text_at("error") == "sequence_reused"
+    expect outcome_in(different) == (409, "sequence_reused")
     expect stored_rows("uploads") == saved
   })
 }
@@ -180,7 +180,7 @@ test "a plot takes one tally, whatever case its stand is in" {
     expect one.post("/uploads", upload_body(1, plot: 1)).status() == 201
     for tablet in [one, two] {
       refused = tablet.post("/uploads", upload_body(2, plot: 1, stand: "NORTH"))
-      expect refused.status() == 409 and refused.text_at("error") == "plot_taken"
+      expect outcome_in(refused) == (409, "plot_taken")
     }
 
     expect two.post("/uploads", upload_body(2, plot: 1, stand: "south")).status() == 201
@@ -421,7 +421,7 @@ test "a withdrawn tally makes way for its correction, and a resend doesn't bring
     wrong = upload_body(1, plot: 1)
     corrected = upload_body(2, plot: 1, [tree("WH")])
     expect tablet.post("/uploads", wrong).status() == 201
-    expect tablet.post("/uploads", corrected).status() == 409
+    expect outcome_in(tablet.post("/uploads", corrected)) == (409, "plot_taken")
 
     expect office.delete("/devices/t1/uploads/2").status() == 404
     expect office.delete("/devices/t1/uploads/1").status() == 204
@@ -485,11 +485,11 @@ test "any run of uploads, resends and withdrawals matches a plain model" (
       match action {
         :send(sent) => {
           history.push(sent)
-          expect outcome_of(tablets, sent, in_other_case: false) == model.upload(sent)
+          expect send_drawn(tablets, sent, in_other_case: false) == model.upload(sent)
         }
         :resend(pick) => {
           sent = history[Int(pick) % history.size]
-          expect outcome_of(tablets, sent, in_other_case: true) == model.upload(sent)
+          expect send_drawn(tablets, sent, in_other_case: true) == model.upload(sent)
         }
         :withdraw(pick) => {
           sent = history[Int(pick) % history.size]
@@ -527,7 +527,7 @@ test "any run of uploads, resends and withdrawals matches a plain model" (
 }
 
 // A tablet may write the same upload's names in the other case.
-fn outcome_of(tablets: [TestClient], sent: Sent, in_other_case: Bool) -> (Int, Text?) {
+fn send_drawn(tablets: [TestClient], sent: Sent, in_other_case: Bool) -> Outcome {
   stand = if in_other_case { sent.stand.path.upper_ascii() } else { Text(sent.stand.path) }
   trees = drawn_trees(sent, in_other_case)
   body = upload_body(sent.sequence.value, sent.plot.value, trees, stand, "{sent.gauge.factor}")
@@ -629,11 +629,11 @@ test "of two tablets that send one plot together, just one is saved" {
   with_server(() => {
     office = log_in()
     tablets = [add_tablet(office, "t1"), add_tablet(office, "t2")]
-    statuses = simulate(only: [], () => {
-      tasks.map_index(2, i => tablets[i].post("/uploads", upload_body(1, plot: 1)).status())
+    outcomes = simulate(only: [], () => {
+      tasks.map_index(2, i => outcome_in(tablets[i].post("/uploads", upload_body(1, plot: 1))))
     })
 
-    expect statuses.sorted() == [201, 409]
+    expect outcomes.has((201, none)) and outcomes.has((409, "plot_taken"))
     expect office.get("/stands/north/table").int_at("plots") == 1
   })
 }
@@ -807,10 +807,6 @@ fn last_line(office: TestClient, sale: Str) -> Text {
   sheet_lines(office.get("/sales/{sale}/table.csv")).last() else panic("the sheet is empty")
 }
 
-fn is_refused(reply: Reply, code: Str) -> Bool {
-  reply.status() == 409 and reply.text_at("error") == code
-}
-
 test "a sale's table and sheet match those that were worked out by hand" {
   with_server(() => {
     office = log_in()
@@ -856,7 +852,7 @@ test "a sale has no table until each stand has a plot, and then no errors until 
     _ = office.put("/sales/wide", sale_body([("z", "1"), ("a", "30"), ("b", "10"), ("C", "2.5")]))
     for (method, path) in [("GET", "table"), ("GET", "table.csv"), ("POST", "close")] {
       refused = office.call(method, "/sales/wide/{path}", "")
-      expect is_refused(refused, "stand_not_cruised")
+      expect outcome_in(refused) == (409, "stand_not_cruised")
       expect refused.text_at("message") == "stand c has no plots"
     }
 
@@ -944,14 +940,14 @@ test "a closed sale keeps its table through a late upload, withdrawals and a res
     power_loss()
     start([])
     expect office.get("/stands/b/table").status() == 404
-    expect is_refused(office.get("/sales/ridge-2/table"), "stand_not_cruised")
+    expect outcome_in(office.get("/sales/ridge-2/table")) == (409, "stand_not_cruised")
     expect table_and_sheet(office, "ridge") == reported and is_out_of_date(office, "ridge")
 
     again = office.post("/sales/ridge/close", "")
     expect again.status() == 200 and again.body == closed.body.replace("false", "true")
     expect office.get("/sales").json_at("items.0") == again.body
-    expect is_refused(office.put("/sales/ridge", ridge_body), "sale_closed")
-    expect is_refused(office.delete("/sales/ridge"), "sale_closed")
+    expect outcome_in(office.put("/sales/ridge", ridge_body)) == (409, "sale_closed")
+    expect outcome_in(office.delete("/sales/ridge")) == (409, "sale_closed")
     expect office.put("/sales/ridge", sale_body([])).status() == 400
     expect table_and_sheet(office, "ridge") == reported
   })
@@ -1008,12 +1004,12 @@ test "any run of uploads, withdrawals and changes to a sale matches a plain mode
         plot: number,
       }
 
-      expect outcome_of(tablets, sent, in_other_case: false) == model.upload(sent)
+      expect send_drawn(tablets, sent, in_other_case: false) == model.upload(sent)
     }
 
     for action in [SaleAction.put(stands)] + actions {
       match action {
-        :send(sent) => expect outcome_of(tablets, sent, in_other_case: false) == model.upload(sent)
+        :send(sent) => expect send_drawn(tablets, sent, in_other_case: false) == model.upload(sent)
         :withdraw(device, sequence) => {
           reply = office.delete("/devices/{device.path}/uploads/{sequence.value}")
           expect reply.status() == model.withdraw(device, sequence)
@@ -1068,7 +1064,7 @@ test "a sale that's closed amid other changes is fixed as it was at one moment" 
     expect replies[0].text_at("closed_at") == replies[1].text_at("closed_at")
     expect replies[0].json_at("stands") == replies[1].json_at("stands")
     was_replaced = replies[2].status() == 200
-    expect was_replaced or is_refused(replies[2], "sale_closed")
+    expect was_replaced or outcome_in(replies[2]) == (409, "sale_closed")
 
     shown = office.get("/sales/ridge/table")
     expect shown.json_at("acres") == if was_replaced { "50.00" } else { "40.00" }
@@ -1448,7 +1444,7 @@ test "a resend is compared with the species that was sent, whatever the aliases 
     for aliases in [fir_codes, []] {
       _ = put_aliases(office, aliases)
       expect tablet.post("/uploads", as_code).status() == 200
-      expect is_refused(tablet.post("/uploads", as_fir), "sequence_reused")
+      expect outcome_in(tablet.post("/uploads", as_fir)) == (409, "sequence_reused")
     }
   })
 }
@@ -1651,10 +1647,8 @@ test "an unseen species is refused in anything but a resend, ahead of any 409" {
       expect problem_in(tablet.post("/uploads", body)) == ("trees[{at}].species", bad_length)
     }
 
-    expect is_refused(
-      one.post("/uploads", upload_body(2, plot: 2, stand: "old")),
-      "sequence_reused",
-    )
+    reused = one.post("/uploads", upload_body(2, plot: 2, stand: "old"))
+    expect outcome_in(reused) == (409, "sequence_reused")
     expect stored_rows("uploads") == saved
   })
 }
@@ -1756,7 +1750,7 @@ test "a tablet can't tell whether another has uploaded, unless it tries the same
       )
 
       expect one.post("/uploads", upload_body(7, plot: 2)).status() == 201
-      expect one.post("/uploads", upload_body(7, plot: 7)).text_at("error") == "sequence_reused"
+      expect outcome_in(one.post("/uploads", upload_body(7, plot: 7))) == (409, "sequence_reused")
       expect one.post("/uploads", upload_body(1, plot: 1)).status() == 200
       expect one.post("/uploads", upload_body(2, plot: 7, stand: "south")).status() == 201
     },
@@ -1778,7 +1772,7 @@ test "a tablet whose plot is taken can't tell by whom, or what they counted" {
     )
 
     // Even an exact guess of the other's upload is only told that the plot is taken.
-    expect one.post("/uploads", upload_body(7, plot: 1)).text_at("error") == "plot_taken"
+    expect outcome_in(one.post("/uploads", upload_body(7, plot: 1))) == (409, "plot_taken")
     expect one.post("/uploads", upload_body(3, plot: 2)).status() == 201
   })
 }
@@ -1809,7 +1803,7 @@ test "a tablet can't tell that its stand is in a sale, whether that's open or cl
 
     expect tablet.post("/uploads", upload_body(4, plot: 4)).status() == 201
     expect tablet.post("/uploads", upload_body(3, plot: 3, [])).status() == 200
-    expect tablet.post("/uploads", upload_body(5, plot: 1)).text_at("error") == "plot_taken"
+    expect outcome_in(tablet.post("/uploads", upload_body(5, plot: 1))) == (409, "plot_taken")
     expect office.delete("/devices/t1/uploads/1").status() == 204
     expect tablet.post("/uploads", upload_body(5, plot: 1)).status() == 201
     expect tablet.post("/uploads", upload_body(6, plot: 1, stand: "south")).status() == 201
@@ -1827,7 +1821,7 @@ test "a tablet can't tell that there are aliases" {
     })
 
     expect tablet.post("/uploads", as_code).status() == 200
-    expect is_refused(tablet.post("/uploads", upload_body(1, plot: 1)), "sequence_reused")
+    expect outcome_in(tablet.post("/uploads", upload_body(1, plot: 1))) == (409, "sequence_reused")
     expect tablet.post("/uploads", upload_body(2, plot: 2, [tree("202")])).status() == 201
   })
 }
