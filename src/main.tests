@@ -261,8 +261,8 @@ test "a stand has no standard errors until it has a second plot" {
 }
 
 // Returns the lines of a downloaded sheet, without its byte-order mark or quotes.
-fn sheet_lines(reply: Reply) -> List<Text> {
-  reply.body.trim_prefix("\u{feff}").replace(`"`, "").lines().map(line => Text(line))
+fn sheet_lines(sheet: Str) -> List<Text> {
+  sheet.trim_prefix("\u{feff}").replace(`"`, "").lines().map(line => Text(line))
 }
 
 test "the office downloads a stand's table as a sheet" {
@@ -272,7 +272,7 @@ test "the office downloads a stand's table as a sheet" {
     reply = office.get("/stands/north/table.csv")
     expect reply.header("content-type").starts_with("text/csv")
     expect reply.header("content-disposition").contains("north-stand-table.csv")
-    expect sheet_lines(reply) == [
+    expect sheet_lines(reply.body) == [
       "Species,Diameter class (in),Plots in stand,Trees counted,Trees per acre,Trees per acre SE,"
         + "Basal area (sq ft per acre),Basal area SE",
       "DF,12,3,3,35.567,17.838,26.667,13.333",
@@ -291,7 +291,7 @@ test "a single plot's sheet has blank standard errors, and a species can't be a 
   with_server(() => {
     office = log_in()
     _ = add_tablet(office, "t1").post("/uploads", upload_body(1, plot: 1, [tree("=A1")]))
-    lines = sheet_lines(office.get("/stands/north/table.csv"))
+    lines = sheet_lines(office.get("/stands/north/table.csv").body)
     expect lines[1] == "'=A1,12,1,1,25.465,,20.000,"
   })
 }
@@ -301,7 +301,7 @@ test "the sheet marks a species that looks like a number, but not one that looks
     office = log_in()
     body = upload_body(1, plot: 1, trees_of(["012", "MAR12"]))
     expect add_tablet(office, "t1").post("/uploads", body).status() == 201
-    lines = sheet_lines(office.get("/stands/north/table.csv"))
+    lines = sheet_lines(office.get("/stands/north/table.csv").body)
     expect lines[1] == "'012,12,1,1,25.465,,20.000," and lines[3] == "MAR12,12,1,1,25.465,,20.000,"
   })
 }
@@ -335,7 +335,7 @@ test "species that read the same share their rows" {
       expect tablet.post("/uploads", body).status() == 200
     }
 
-    expect sheet_lines(office.get("/stands/north/table.csv"))[1..] == [
+    expect table_lines(office, :stand("north")) == [
       "RED OAK,12,4,4,25.465,0.000,20.000,0.000",
       "RED OAK,All classes,4,4,25.465,0.000,20.000,0.000",
       "All species,12,4,4,25.465,0.000,20.000,0.000",
@@ -582,7 +582,7 @@ fn expect_stand(office: TestClient, stand: Stand, model: Model) {
   shown = json.decode_strict<ShownTable>(as_json.body)
   expect shown.stand == stand.path and shown.plots == plots.size
   cruise_model.expect_rows(shown.rows, plots.map(plot => model.without_codes(plot)))
-  expect sheet_lines(as_sheet)[1..] == shown.sheet_lines()
+  expect sheet_lines(as_sheet.body)[1..] == shown.sheet_lines()
 }
 
 // An upload as it goes over the wire.
@@ -803,8 +803,33 @@ fn set_up_ridge(office: TestClient, tablet: TestClient) {
   expect office.put("/sales/Ridge", ridge_body).status() == 201
 }
 
-fn last_line(office: TestClient, sale: Str) -> Text {
-  sheet_lines(office.get("/sales/{sale}/table.csv")).last() else panic("the sheet is empty")
+// Whose table it is.
+type Subject = stand(Text) | sale(Text)
+
+fn Subject.table_path(self) -> Text {
+  match self {
+    :stand(name) => "/stands/{name}/table"
+    :sale(name) => "/sales/{name}/table"
+  }
+}
+
+fn table_and_sheet(office: TestClient, subject: Subject) -> (Text, Text) {
+  as_json = office.get(subject.table_path())
+  as_sheet = office.get("{subject.table_path()}.csv")
+  expect as_json.status() == 200 and as_sheet.status() == 200
+  (as_json.body, as_sheet.body)
+}
+
+// Returns a line for each row of a table, which its JSON and its sheet have to agree on.
+fn table_lines(office: TestClient, subject: Subject) -> List<Text> {
+  (as_json, as_sheet) = table_and_sheet(office, subject)
+  lines = match subject {
+    :stand(_) => json.decode_strict<ShownTable>(as_json).sheet_lines()
+    :sale(_) => json.decode_strict<ShownSale>(as_json).sheet_lines()
+  }
+
+  expect sheet_lines(as_sheet)[1..] == lines
+  lines
 }
 
 test "a sale's table and sheet match those that were worked out by hand" {
@@ -828,7 +853,7 @@ test "a sale's table and sheet match those that were worked out by hand" {
     as_sheet = office.get("/sales/Ridge/table.csv")
     expect as_sheet.header("content-type").starts_with("text/csv")
     expect as_sheet.header("content-disposition").contains("ridge-sale-table.csv")
-    expect sheet_lines(as_sheet) == [
+    expect sheet_lines(as_sheet.body) == [
       "Species,Diameter class (in),Plots in sale,Trees counted,Trees per acre,Trees per acre SE,"
         + "Basal area (sq ft per acre),Basal area SE,Sale acres,Total trees,"
         + "Total basal area (sq ft),Trees error (% at 95%),Basal area error (% at 95%)",
@@ -859,7 +884,7 @@ test "a sale has no table until each stand has a plot, and then no errors until 
     expect office.get("/sales/wide").json_at("closed_at") == "null"
     _ = office.put("/sales/wide", sale_body([("a", "30"), ("b", "10"), ("c", "2.5")]))
     cruise(tablet, "c", factor: "20", first: 21, ["DF"])
-    expect last_line(office, "wide")
+    expect table_lines(office, :sale("wide")).last()
       == "All species,All classes,6,9,34.093,,38.824,,42.50,1449,1650.000,,"
     expect office.get("/sales/wide/table").body.count(`_se":null`) == 14
     expect office.get("/sales/wide/table").body.count(`_percent":null`) == 14
@@ -880,9 +905,9 @@ test "a sale of one stand has its figures, even if it has no trees" {
     _ = office.put("/sales/bare", sale_body([("e", "5")]))
 
     own = "All species,All classes,8,13,97.120,33.766,76.278,26.520"
-    expect sheet_lines(office.get("/stands/d/table.csv")).last() == own
-    expect last_line(office, "one") == "{own},7.00,680,533.943,82.226,82.226"
-    expect sheet_lines(office.get("/sales/bare/table.csv"))[1..]
+    expect table_lines(office, :stand("d")).last() == own
+    expect table_lines(office, :sale("one")).last() == "{own},7.00,680,533.943,82.226,82.226"
+    expect table_lines(office, :sale("bare"))
       == ["All species,All classes,2,0,0.000,0.000,0.000,0.000,5.00,0,0.000,,"]
   })
 }
@@ -894,16 +919,9 @@ test "a species has one row however a sale's stands spell it, and can't be a for
     cruise(tablet, "a", factor: "20", first: 1, ["=a1"])
     cruise(tablet, "b", factor: "20", first: 2, ["\u{feff}=A1"])
     _ = office.put("/sales/ridge", ridge_body)
-    lines = sheet_lines(office.get("/sales/ridge/table.csv"))
+    lines = sheet_lines(office.get("/sales/ridge/table.csv").body)
     expect lines.size == 5 and lines[1] == "'=A1,12,2,2,25.465,,20.000,,40.00,1019,800.000,,"
   })
-}
-
-fn table_and_sheet(office: TestClient, sale: Str) -> (Text, Text) {
-  as_json = office.get("/sales/{sale}/table")
-  as_sheet = office.get("/sales/{sale}/table.csv")
-  expect as_json.status() == 200 and as_sheet.status() == 200
-  (as_json.body, as_sheet.body)
 }
 
 fn is_out_of_date(office: TestClient, sale: Str) -> Bool {
@@ -915,7 +933,7 @@ test "a closed sale keeps its table through a late upload, withdrawals and a res
     office = log_in()
     tablet = add_tablet(office, "t1")
     set_up_ridge(office, tablet)
-    reported = table_and_sheet(office, "ridge")
+    reported = table_and_sheet(office, :sale("ridge"))
     expect office.post("/sales/ridge-2/close", "").status() == 404
 
     closed = office.post("/sales/Ridge/close", "")
@@ -924,9 +942,9 @@ test "a closed sale keeps its table through a late upload, withdrawals and a res
 
     cruise(tablet, "a", factor: "20", first: 4, ["WH"])
     expect office.get("/stands/a/table").int_at("plots") == 4
-    expect table_and_sheet(office, "ridge") == reported and is_out_of_date(office, "ridge")
+    expect table_and_sheet(office, :sale("ridge")) == reported and is_out_of_date(office, "ridge")
     expect office.put("/sales/ridge-2", ridge_body).status() == 201
-    expect last_line(office, "ridge-2")
+    expect table_lines(office, :sale("ridge-2")).last()
       == "All species,All classes,6,9,31.576,8.562,40.000,7.906,40.00,1263,1600.000,75.272,54.866"
 
     expect office.delete("/devices/t1/uploads/4").status() == 204
@@ -941,7 +959,7 @@ test "a closed sale keeps its table through a late upload, withdrawals and a res
     start([])
     expect office.get("/stands/b/table").status() == 404
     expect outcome_in(office.get("/sales/ridge-2/table")) == (409, "stand_not_cruised")
-    expect table_and_sheet(office, "ridge") == reported and is_out_of_date(office, "ridge")
+    expect table_and_sheet(office, :sale("ridge")) == reported and is_out_of_date(office, "ridge")
 
     again = office.post("/sales/ridge/close", "")
     expect again.status() == 200 and again.body == closed.body.replace("false", "true")
@@ -949,7 +967,7 @@ test "a closed sale keeps its table through a late upload, withdrawals and a res
     expect outcome_in(office.put("/sales/ridge", ridge_body)) == (409, "sale_closed")
     expect outcome_in(office.delete("/sales/ridge")) == (409, "sale_closed")
     expect office.put("/sales/ridge", sale_body([])).status() == 400
-    expect table_and_sheet(office, "ridge") == reported
+    expect table_and_sheet(office, :sale("ridge")) == reported
   })
 }
 
@@ -1047,7 +1065,7 @@ fn expect_sale(office: TestClient, sale: sale_model.Sale, model: Model) {
 
   shown = json.decode_strict<ShownSale>(as_json.body)
   sale.expect_table(shown, model)
-  expect sheet_lines(as_sheet)[1..] == shown.sheet_lines()
+  expect sheet_lines(as_sheet.body)[1..] == shown.sheet_lines()
 }
 
 test "a sale that's closed amid other changes is fixed as it was at one moment" {
@@ -1078,7 +1096,7 @@ test "whatever fails, a sale whose closing is acknowledged stays closed, with th
     office = log_in()
     tablet = add_tablet(office, "t1")
     set_up_ridge(office, tablet)
-    reported = table_and_sheet(office, "ridge")
+    reported = table_and_sheet(office, :sale("ridge"))
     replies = simulate(() => tasks.map_index(2, _ => office.post("/sales/ridge/close", "")))
 
     power_loss()
@@ -1089,7 +1107,7 @@ test "whatever fails, a sale whose closing is acknowledged stays closed, with th
 
     expect office.post("/sales/ridge/close", "").status() == 200
     expect office.delete("/devices/t1/uploads/1").status() == 204
-    expect table_and_sheet(office, "ridge") == reported
+    expect table_and_sheet(office, :sale("ridge")) == reported
   })
 }
 
@@ -1306,35 +1324,19 @@ fn set_up_creek(office: TestClient, tablet: TestClient) {
   expect office.put("/sales/creek", sale_body([("m", "30"), ("n", "10")])).status() == 201
 }
 
-fn stand_table_and_sheet(office: TestClient, stand: Str) -> (Text, Text) {
-  (office.get("/stands/{stand}/table").body, office.get("/stands/{stand}/table.csv").body)
-}
-
-// Returns a line for each row of a stand's table, which its JSON and its sheet have to agree on.
-fn stand_lines(office: TestClient, stand: Str) -> List<Text> {
-  lines = json.decode_strict<ShownTable>(office.get("/stands/{stand}/table").body).sheet_lines()
-  expect sheet_lines(office.get("/stands/{stand}/table.csv"))[1..] == lines
-  lines
-}
-
-fn sale_lines(office: TestClient, sale: Str) -> List<Text> {
-  lines = json.decode_strict<ShownSale>(office.get("/sales/{sale}/table").body).sheet_lines()
-  expect sheet_lines(office.get("/sales/{sale}/table.csv"))[1..] == lines
-  lines
-}
-
 test "a species' codes count as that species, for as long as they're in the list" {
   with_server(() => {
     office = log_in()
     tablet = add_tablet(office, "t1")
     cruise_m(tablet)
-    (apart, as_tallied) = (stand_lines(office, "m"), stand_table_and_sheet(office, "m"))
+    apart = table_lines(office, :stand("m"))
+    as_tallied = table_and_sheet(office, :stand("m"))
     expect apart.size == 13 and apart[3] == "DF,All classes,4,3,19.099,12.190,15.000,9.574"
     expect apart[12] == "All species,All classes,4,8,44.070,4.098,40.000,0.000"
     plots = office.get("/stands/m/plots").body
 
     _ = put_aliases(office, fir_codes)
-    together = stand_lines(office, "m")
+    together = table_lines(office, :stand("m"))
     expect together[..3] == [
       "DF,12,4,6,38.197,7.351,30.000,5.774",
       "DF,16,4,1,3.581,3.581,5.000,5.000",
@@ -1345,8 +1347,8 @@ test "a species' codes count as that species, for as long as they're in the list
     expect plots.contains(`"species":"PSME"`) and plots.contains(`"species":"202"`)
 
     set_up_creek(office, tablet)
-    expect stand_lines(office, "n")[1] == "DF,All classes,2,3,76.394,25.465,60.000,20.000"
-    creek = sale_lines(office, "creek")
+    expect table_lines(office, :stand("n"))[1] == "DF,All classes,2,3,76.394,25.465,60.000,20.000"
+    creek = table_lines(office, :sale("creek"))
     expect creek.size == 11
     expect Set.of(creek.map(line => Text(line.cut(',').0))).keys()
       == ["DF", "TSHE", "WH", "All species"]
@@ -1356,18 +1358,19 @@ test "a species' codes count as that species, for as long as they're in the list
     expect put_aliases(office, [("202", "PSME"), ("PSME", "DF")]).status() == 400
     kill()
     start([])
-    expect stand_lines(office, "m") == together
+    expect table_lines(office, :stand("m")) == together
 
     _ = put_aliases(office, [("tshe", "western  hemlock")])
-    expect stand_table_and_sheet(office, "m") == as_tallied
-    renamed = stand_lines(office, "n")
+    expect table_and_sheet(office, :stand("m")) == as_tallied
+    renamed = table_lines(office, :stand("n"))
     expect renamed.size == 9
     expect renamed[1] == "DF,All classes,2,1,25.465,25.465,20.000,20.000"
     expect renamed[3] == "PSME,All classes,2,2,50.930,0.000,40.000,0.000"
     expect renamed[5] == "WESTERN HEMLOCK,All classes,2,1,9.167,9.167,20.000,20.000"
 
     _ = put_aliases(office, [])
-    expect stand_lines(office, "n") == renamed.map(line => line.replace("WESTERN HEMLOCK", "TSHE"))
+    expect table_lines(office, :stand("n"))
+      == renamed.map(line => line.replace("WESTERN HEMLOCK", "TSHE"))
   })
 }
 
@@ -1376,13 +1379,13 @@ test "a closed sale keeps the aliases that it was closed with, or the lack of th
     office = log_in()
     tablet = add_tablet(office, "t1")
     set_up_ridge(office, tablet)
-    ridge = table_and_sheet(office, "ridge")
+    ridge = table_and_sheet(office, :sale("ridge"))
     _ = office.post("/sales/ridge/close", "")
 
     cruise(tablet, "m", factor: "20", first: 21, ["DF PSME", "202 WH"])
     _ = office.put("/sales/creek", sale_body([("m", "30")]))
     _ = put_aliases(office, fir_codes)
-    creek = table_and_sheet(office, "creek")
+    creek = table_and_sheet(office, :sale("creek"))
     expect not creek.0.contains("PSME")
     _ = office.post("/sales/creek/close", "")
 
@@ -1392,7 +1395,7 @@ test "a closed sale keeps the aliases that it was closed with, or the lack of th
       start([])
       for (sale, reported) in [("ridge", ridge), ("creek", creek)] {
         expect office.post("/sales/{sale}/close", "").status() == 200
-        expect table_and_sheet(office, sale) == reported and not is_out_of_date(office, sale)
+        expect table_and_sheet(office, :sale(sale)) == reported and not is_out_of_date(office, sale)
       }
     }
   })
@@ -1410,9 +1413,9 @@ test "a closed sale's table and sheet are byte for byte those of earlier release
     _ = office.put("/sales/ridge", ridge_body)
     _ = office.post("/sales/ridge/close", "")
 
-    expect last_line(office, "ridge")
+    (as_json, as_sheet) = table_and_sheet(office, :sale("ridge"))
+    expect sheet_lines(as_sheet).last()
       == "All species,All classes,5,6,51.339,26.618,42.705,20.479,40.00,2054,1708.200,164.979,152.590"
-    (as_json, as_sheet) = table_and_sheet(office, "ridge")
     expect codec.hex(sha256.sha256(as_json))
       == "abe516005a21c0b65a75c44b07c19ff73197f4085950701c71dbd313df638d2b"
     expect codec.hex(sha256.sha256(as_sheet))
@@ -1429,7 +1432,8 @@ test "a code meets its trees however each is written, and its species can't be a
     codes = ["Red  Oak\u{200b}", "\u{131}\u{301}", "WEISSE ESCHE"]
     _ = put_aliases(office, codes.map(code => (Text(code), "=a1")))
     expect species_totals(office) == [("=A1", 3)]
-    expect sheet_lines(office.get("/stands/north/table.csv"))[1] == "'=A1,12,1,3,76.394,,60.000,"
+    expect sheet_lines(office.get("/stands/north/table.csv").body)[1]
+      == "'=A1,12,1,3,76.394,,60.000,"
   })
 }
 
@@ -1461,7 +1465,8 @@ fn cruise_as(office: TestClient, crew: Str, plots: [Sent]) {
 }
 
 fn all_lines(office: TestClient, crew: Str) -> List<Text> {
-  stand_lines(office, "{crew}-0") + stand_lines(office, "{crew}-1") + sale_lines(office, crew)
+  subjects: List<Subject> = [:stand("{crew}-0"), :stand("{crew}-1"), :sale(crew)]
+  subjects.flat_map(subject => table_lines(office, subject))
 }
 
 test "codes get just the figures of a crew that wrote their species, and change no overall row" (
@@ -1512,11 +1517,11 @@ test "of two lists that race with a closing, one wins, and the sale has one mome
     expect replies.all(reply => reply.status() == 200)
     expect replies[0].body == fir_codes_shown and replies[1].body == aliases_body(latin_codes)
     expect [replies[0].body, replies[1].body].has(office.get("/species/aliases").body)
-    reported = table_and_sheet(office, "creek")
+    reported = table_and_sheet(office, :sale("creek"))
     expect tables.has(reported.0) and tables.has(replies[3].body)
 
     _ = put_aliases(office, [("DF", "FIR")])
-    expect table_and_sheet(office, "creek") == reported
+    expect table_and_sheet(office, :sale("creek")) == reported
   })
 }
 
@@ -1533,31 +1538,53 @@ test "whatever fails, the list of aliases is the old one or the new, and new if 
   })
 }
 
-fn serve_as_earlier_release() {
+// Servers that differ from the real one in their routes. A careless one has a route that someone
+// might add, which saves whatever any caller asks it to.
+type OtherServer = earlier | careless
+
+fn serve(other: OtherServer) {
   with saved_state.Store = database.open() {
     members.add_admin_from_env("OFFICE_NAME", "OFFICE_PASSWORD", database, role: office_role)
     http_config = http.Config { staff_role: office_role }
-    http.serve("127.0.0.1", 8090, http_config, sign_in, http.coded_errors, router => {
-      accounts.add_routes(edit router)
-      devices.add_routes(edit router)
-      sales.add_routes(edit router)
-      earlier_release.add_routes(edit router)
-    }, store: database.upkeep())
+    http.serve(
+      "127.0.0.1",
+      8090,
+      http_config,
+      sign_in,
+      http.coded_errors,
+      router => match other {
+        :earlier => {
+          accounts.add_routes(edit router)
+          devices.add_routes(edit router)
+          sales.add_routes(edit router)
+          earlier_release.add_routes(edit router)
+        }
+        :careless => {
+          add_routes(edit router)
+          router.with(http.Options { caller_kinds: ["_", "team_key"] }, group => {
+            group.write("PUT /careless/:device/:plot/:status", save_carelessly)
+          })
+        }
+      },
+      store: database.upkeep(),
+    )
   }
 }
 
-fn either_release() -> u8 {
-  if Env.get("RELEASE") != "earlier" { return main() }
-  serve_as_earlier_release() catch _ { return 1 }
+// Runs the other server that the setting SERVER names, or else the real one.
+fn chosen_main() -> u8 {
+  other = OtherServer.from_name(Env.get("SERVER") else "") else return main()
+  serve(other) catch _ { return 1 }
   0
 }
 
-// The scene begins on an earlier release, and `upgrade` starts today's on its data.
-fn with_earlier_release(scene: fn()) {
-  scenarios.run(either_release, settings: office_settings + ["RELEASE=earlier"], scene)
+fn with_other_server(other: OtherServer, scene: fn()) {
+  choice = "SERVER={other.name}"
+  scenarios.run(chosen_main, settings: office_settings + [choice[..]], scene)
 }
 
-fn upgrade() { start(["RELEASE=today"]) }
+// Starts today's release on the other server's data.
+fn upgrade() { start(["SERVER=real"]) }
 
 // Two plots of the stand "old", each with a species that has nothing to be seen.
 fn old_uploads() -> List<Text> {
@@ -1568,13 +1595,13 @@ fn old_uploads() -> List<Text> {
 }
 
 test "an unseen species that the first release saved can be resent, even once it's withdrawn" {
-  with_earlier_release(() => {
+  with_other_server(:earlier, () => {
     office = log_in()
     tablet = add_tablet(office, "t1")
     for body in old_uploads() { expect tablet.post("/uploads", body).status() == 201 }
 
     upgrade()
-    lines = stand_lines(office, "old")
+    lines = table_lines(office, :stand("old"))
     expect lines.has(",All classes,2,2,17.316,8.149,20.000,0.000")
     expect lines.last() == "All species,All classes,2,3,30.048,4.584,30.000,10.000"
     for i, body in old_uploads() {
@@ -1582,7 +1609,7 @@ test "an unseen species that the first release saved can be resent, even once it
       expect again.status() == 200 and again.body == "\{\"device\":\"t1\",\"sequence\":{i + 1}}"
     }
 
-    expect stand_lines(office, "old") == lines
+    expect table_lines(office, :stand("old")) == lines
 
     expect office.delete("/devices/t1/uploads/1").status() == 204
     expect tablet.post("/uploads", old_uploads()[0]).status() == 200
@@ -1609,7 +1636,7 @@ test "whatever an earlier release acknowledged, its resend gets 200 and changes 
   drawn: OldUploads,
 ) {
   set_time_limit(5m)
-  with_earlier_release(() => {
+  with_other_server(:earlier, () => {
     office = log_in()
     tablet = add_tablet(office, "t1")
     statuses = List.filled_by(drawn.size, i => tablet.post("/uploads", drawn[i].body(i)).status())
@@ -1630,7 +1657,7 @@ test "whatever an earlier release acknowledged, its resend gets 200 and changes 
 }
 
 test "an unseen species is refused in anything but a resend, ahead of any 409" {
-  with_earlier_release(() => {
+  with_other_server(:earlier, () => {
     office = log_in()
     (one, two) = (add_tablet(office, "t1"), add_tablet(office, "t2"))
     for body in old_uploads() { expect one.post("/uploads", body).status() == 201 }
@@ -1654,7 +1681,7 @@ test "an unseen species is refused in anything but a resend, ahead of any 409" {
 }
 
 test "a copy of a stopped server's data has the same sheet, keys and resends" {
-  with_earlier_release(() => {
+  with_other_server(:earlier, () => {
     office = log_in()
     tablet = add_tablet(office, "t1")
     for body in old_uploads() { expect tablet.post("/uploads", body).status() == 201 }
@@ -1676,7 +1703,7 @@ test "a copy of a stopped server's data has the same sheet, keys and resends" {
 }
 
 test "an alias that an earlier release saved still shows and counts, though it's now too long" {
-  with_earlier_release(() => {
+  with_other_server(:earlier, () => {
     office = log_in()
     tablet = add_tablet(office, "t1")
     (long, shown) = ("ß".repeat(60), "S".repeat(120))
@@ -1684,8 +1711,8 @@ test "an alias that an earlier release saved still shows and counts, though it's
     expect put_aliases(office, [(shown, "ASH")]).status() == 200
     _ = office.put("/sales/sold", sale_body([("north", "30")]))
     expect office.post("/sales/sold/close", "").status() == 200
-    reported = table_and_sheet(office, "sold")
-    expect sale_lines(office, "sold")[0].starts_with("ASH,12,")
+    reported = table_and_sheet(office, :sale("sold"))
+    expect table_lines(office, :sale("sold"))[0].starts_with("ASH,12,")
 
     upgrade()
     expect tablet.post("/uploads", upload_body(2, plot: 2, [tree(long)])).status() == 201
@@ -1695,7 +1722,7 @@ test "an alias that an earlier release saved still shows and counts, though it's
 
     expect put_aliases(office, []).status() == 200
     expect species_totals(office) == [(shown, 2)]
-    expect table_and_sheet(office, "sold") == reported
+    expect table_and_sheet(office, :sale("sold")) == reported
   })
 }
 
@@ -1826,25 +1853,6 @@ test "a tablet can't tell that there are aliases" {
   })
 }
 
-// The server with a route that someone might add, which saves whatever any caller asks it to.
-fn serve_carelessly() {
-  with saved_state.Store = database.open() {
-    members.add_admin_from_env("OFFICE_NAME", "OFFICE_PASSWORD", database, role: office_role)
-    http_config = http.Config { staff_role: office_role }
-    http.serve("127.0.0.1", 8090, http_config, sign_in, http.coded_errors, router => {
-      add_routes(edit router)
-      router.with(http.Options { caller_kinds: ["_", "team_key"] }, group => {
-        group.write("PUT /careless/:device/:plot/:status", save_carelessly)
-      })
-    }, store: database.upkeep())
-  }
-}
-
-fn careless_main() -> u8 {
-  serve_carelessly() catch _ { return 1 }
-  0
-}
-
 fn save_carelessly(
   caller: http.SignedIn<Text>,
   request: http.Request,
@@ -1862,7 +1870,7 @@ fn save_carelessly(
 }
 
 test "even a careless route saves an upload only for its own device, and can't let it withdraw" {
-  scenarios.run(careless_main, settings: office_settings, () => {
+  with_other_server(:careless, () => {
     office = log_in()
     (one, ten) = (add_tablet(office, "t1"), add_tablet(office, "t10"))
     expect one.put("/careless/t1/1/counts", "").status() == 204
