@@ -8,14 +8,25 @@ import server/access_test { Customer }
 import server/fakes
 import server/request_search
 import server/scenarios {
-  Reply, TestClient, anonymous, as_user, day, kill, main_host, move_clock, power_loss,
-  read_file_bytes, remove_file, send_sigterm, set_disk_fault, start, stored_rows, wait, write_file,
+  Reply, TestClient, anonymous, day, kill, main_host, move_clock, power_loss, read_file_bytes,
+  remove_file, send_sigterm, set_disk_fault, start, stored_rows, wait, write_file,
 }
 import server/two_worlds
 import server/verbs { Verbs }
 import ./cruise_model { Device, Model, Number, Sent, ShownTable, Stand }
 import ./earlier_release
 import ./sale_model { Outcome, ShownSale }
+import ./scenes/helpers/replies {
+  Subject, bad_length, is_out_of_date, outcome_in, problem_in, sheet_lines, species_totals,
+  table_and_sheet, table_lines,
+}
+import ./scenes/helpers/requests {
+  add_tablet, aliases_body, cruise, drawn_trees, issue_key, log_in, put_aliases, sale_body, tree,
+  trees_of, upload_body,
+}
+import ./scenes/helpers/samples {
+  cruise_north, fir_codes, fir_codes_shown, latin_codes, ridge_body, set_up_ridge,
+}
 import ./spellings { Kind, Pieces, Spelling }
 import ./state { PlotNumber, SavedUpload, Sequence, Upload }
 import ./tally { Diameter, Factor, Tally }
@@ -25,11 +36,6 @@ with scenarios
 const office_settings: [Str] = ["OFFICE_NAME=office", "OFFICE_PASSWORD=tall timber sale"]
 
 fn with_server(scene: fn()) { scenarios.run(main, settings: office_settings, scene) }
-
-fn log_in() -> TestClient {
-  as_user("office")
-    .with_login(anonymous().post("/login", `{"name":"office","password":"tall timber sale"}`))
-}
 
 test "a device gets one key, whatever case its name is in, even after a crash" {
   with_server(() => {
@@ -52,14 +58,6 @@ test "a key takes a login, and the password too if the login is old" {
     expect office.post("/devices/t1/key", "").status() == 403
     expect office.post("/devices/t1/key", `{"password":"tall timber sale"}`).status() == 201
   })
-}
-
-fn issue_key(office: TestClient, device: Str) -> Text {
-  office.post("/devices/{device}/key", "").text_at("key")
-}
-
-fn add_tablet(office: TestClient, device: Str) -> TestClient {
-  as_user(device).with_header("authorization", "Bearer {issue_key(office, device)}")
 }
 
 test "a second key is refused with what to do about it, and the first still works" {
@@ -102,32 +100,6 @@ test "no refusal about an account or a key names a setting in the code" {
       expect 400 <= reply.status() < 500 and not reply.text_at("message").contains("_")
     }
   })
-}
-
-// Returns a tree's JSON. Its diameter is text, as a factor is below, so that a test can send one
-// that's out of range or written another way.
-fn tree(species: Str, diameter: Str = "12") -> Text {
-  json.object().text("species", species).raw("diameter", diameter).finish()
-}
-
-fn trees_of(species: [Text]) -> List<Text> { species.map(name => tree(name)) }
-
-const one_fir: List<Text> = [tree("DF")]
-
-fn upload_body(
-  sequence: Int,
-  plot: Int,
-  trees: [Text] = one_fir,
-  stand: Str = "north",
-  factor: Str = "20",
-) -> Text {
-  json.object()
-    .put("sequence", sequence)
-    .text("stand", stand)
-    .put("plot", plot)
-    .raw("basal_area_factor", factor)
-    .raw_list("trees", trees)
-    .finish()
 }
 
 test "a resent upload changes nothing, even after a power loss and a year" {
@@ -211,17 +183,6 @@ test "an upload that's out of range is refused whole" {
   })
 }
 
-// Three plots, one of them empty and one with another gauge.
-fn cruise_north(tablet: TestClient) {
-  for body in [
-    upload_body(1, plot: 1, [tree("DF", "12.0"), tree("df ", "11"), tree("WH", "13.0")]),
-    upload_body(2, plot: 2, factor: "40"),
-    upload_body(3, plot: 3, []),
-  ] {
-    expect tablet.post("/uploads", body).status() == 201
-  }
-}
-
 test "a stand's table matches one that was worked out by hand" {
   with_server(() => {
     office = log_in()
@@ -258,11 +219,6 @@ test "a stand has no standard errors until it has a second plot" {
     _ = tablet.post("/uploads", upload_body(2, plot: 2))
     expect office.get("/stands/north/table").contains(`"trees_per_acre_se":0.000,`)
   })
-}
-
-// Returns the lines of a downloaded sheet, without its byte-order mark or quotes.
-fn sheet_lines(sheet: Str) -> List<Text> {
-  sheet.trim_prefix("\u{feff}").replace(`"`, "").lines().map(line => Text(line))
 }
 
 test "the office downloads a stand's table as a sheet" {
@@ -342,13 +298,6 @@ test "species that read the same share their rows" {
       "All species,All classes,4,4,25.465,0.000,20.000,0.000",
     ]
   })
-}
-
-// Returns each species in the table of the stand "north", and how many trees it has.
-fn species_totals(office: TestClient) -> List<(Text, Int)> {
-  shown = json.decode_strict<ShownTable>(office.get("/stands/north/table").body)
-  totals = shown.rows.filter(row => row.diameter_class is none)
-  totals.filter_map(row => (try row.species, row.trees_counted))
 }
 
 type Spellings = List<Spelling> where it.size <= 40
@@ -534,26 +483,6 @@ fn send_drawn(tablets: [TestClient], sent: Sent, in_other_case: Bool) -> Outcome
   outcome_in(tablets[Int(sent.device)].post("/uploads", body))
 }
 
-fn drawn_trees(sent: Sent, in_other_case: Bool = false) -> List<Text> {
-  sent.trees.map(((species, trunk)) => {
-    code = if in_other_case { " {species.code.lower_ascii()}" } else { Text(species.code) }
-    tree(code, "{trunk.inches}")
-  })
-}
-
-fn outcome_in(reply: Reply) -> Outcome {
-  (reply.status(), if reply.status() >= 400 { reply.text_at("error") } else { none })
-}
-
-// Returns the field that a 400 names, and what it says of it.
-fn problem_in(reply: Reply) -> (Text, Text) {
-  expect reply.status() == 400 and reply.text_at("error") == "bad_request"
-  field = reply.text_at("field")
-  (field, reply.text_at("message").trim_prefix("{field}: "))
-}
-
-const bad_length = "must be 1 to 60 characters"
-
 fn expect_alias_put(office: TestClient, edit model: Model, aliases: cruise_model.Aliases) {
   typed = aliases.map(alias => (alias.code.code.lower_ascii(), " {alias.species.code}"))
   expect put_aliases(office, typed).status() == model.put_aliases(aliases)
@@ -707,14 +636,6 @@ test "whatever fails, an acknowledged withdrawal or revocation stays done" {
   })
 }
 
-// Each stand comes with its acres.
-fn sale_body(stands: [(Text, Text)]) -> Text {
-  items = stands.map(((stand, acres)) => "\{\"stand\":\"{stand}\",\"acres\":{acres}}")
-  "\{\"stands\":[{items.join(",")}]}"
-}
-
-const ridge_body = `{"stands":[{"stand":"B","acres":10},{"stand":"a","acres":30}]}`
-
 test "a sale is made, replaced and removed, whatever case its names are in" {
   with_server(() => {
     office = log_in()
@@ -780,56 +701,6 @@ test "the office pages through sales by name" {
     second = office.get("/sales?limit=3&from={first.text_at("next")}")
     expect second.body == `{"items":[` + office.get("/sales/ridge-2").body + `],"next":null}`
   })
-}
-
-// Each plot is a list of species. A WH is 20 inches and any other is 12, unless it's written with
-// its diameter, as in "DF:16". Plots are numbered from `first`, and have those sequence numbers
-// too.
-fn cruise(tablet: TestClient, stand: Str, factor: Str, first: Int, plots: [Str]) {
-  for i, plot in plots {
-    trees = plot.words().map(word => {
-      (species, inches) = word.cut(':')
-      tree(species, inches else if species == "WH" { "20" } else { "12" })
-    })
-
-    body = upload_body(first + i, plot: first + i, trees, stand, factor)
-    expect tablet.post("/uploads", body).status() == 201
-  }
-}
-
-fn set_up_ridge(office: TestClient, tablet: TestClient) {
-  cruise(tablet, "a", factor: "20", first: 1, ["DF DF", "DF", ""])
-  cruise(tablet, "b", factor: "40", first: 11, ["DF WH", "WH WH WH"])
-  expect office.put("/sales/Ridge", ridge_body).status() == 201
-}
-
-// Whose table it is.
-type Subject = stand(Text) | sale(Text)
-
-fn Subject.table_path(self) -> Text {
-  match self {
-    :stand(name) => "/stands/{name}/table"
-    :sale(name) => "/sales/{name}/table"
-  }
-}
-
-fn table_and_sheet(office: TestClient, subject: Subject) -> (Text, Text) {
-  as_json = office.get(subject.table_path())
-  as_sheet = office.get("{subject.table_path()}.csv")
-  expect as_json.status() == 200 and as_sheet.status() == 200
-  (as_json.body, as_sheet.body)
-}
-
-// Returns a line for each row of a table, which its JSON and its sheet have to agree on.
-fn table_lines(office: TestClient, subject: Subject) -> List<Text> {
-  (as_json, as_sheet) = table_and_sheet(office, subject)
-  lines = match subject {
-    :stand(_) => json.decode_strict<ShownTable>(as_json).sheet_lines()
-    :sale(_) => json.decode_strict<ShownSale>(as_json).sheet_lines()
-  }
-
-  expect sheet_lines(as_sheet)[1..] == lines
-  lines
 }
 
 test "a sale's table and sheet match those that were worked out by hand" {
@@ -922,10 +793,6 @@ test "a species has one row however a sale's stands spell it, and can't be a for
     lines = sheet_lines(office.get("/sales/ridge/table.csv").body)
     expect lines.size == 5 and lines[1] == "'=A1,12,2,2,25.465,,20.000,,40.00,1019,800.000,,"
   })
-}
-
-fn is_out_of_date(office: TestClient, sale: Str) -> Bool {
-  json.decode<Bool>(office.get("/sales/{sale}").json_at("out_of_date"))
 }
 
 test "a closed sale keeps its table through a late upload, withdrawals and a restart" {
@@ -1111,25 +978,7 @@ test "whatever fails, a sale whose closing is acknowledged stays closed, with th
   })
 }
 
-// Each code comes with its species.
-fn aliases_body(aliases: [(Text, Text)]) -> Text {
-  items = aliases.map(((code, species)) => {
-    json.object().put("code", code).put("species", species).finish()
-  })
-
-  "\{\"aliases\":[{items.join(",")}]}"
-}
-
-fn put_aliases(office: TestClient, aliases: [(Text, Text)]) -> Reply {
-  office.put("/species/aliases", aliases_body(aliases))
-}
-
 const no_aliases = `{"aliases":[]}`
-const fir_codes: List<(Text, Text)> = [(" psme", "df"), ("202", "DF")]
-const fir_codes_shown = `{"aliases":[{"code":"202","species":"DF"},{"code":"PSME","species":"DF"}]}`
-
-// Together, these and `fir_codes` would make a circle.
-const latin_codes: List<(Text, Text)> = [("DF", "PSME"), ("WH", "TSHE")]
 
 test "the list of aliases starts empty, is replaced whole, and outlasts a power loss" {
   with_server(() => {
