@@ -5,11 +5,10 @@ import json
 import sha256
 import tasks
 import server/access_test { Customer }
-import server/fakes
 import server/request_search
 import server/scenarios {
-  Reply, TestClient, anonymous, day, kill, main_host, move_clock, power_loss, read_file_bytes,
-  remove_file, send_sigterm, set_disk_fault, start, stored_rows, wait, write_file,
+  Reply, TestClient, anonymous, kill, main_host, power_loss, read_file_bytes, remove_file,
+  send_sigterm, start, stored_rows, wait, write_file,
 }
 import server/two_worlds
 import server/verbs { Verbs }
@@ -21,8 +20,8 @@ import ./scenes/helpers/replies {
   table_and_sheet, table_lines,
 }
 import ./scenes/helpers/requests {
-  add_tablet, aliases_body, cruise, drawn_trees, issue_key, log_in, put_aliases, sale_body, tree,
-  trees_of, upload_body,
+  add_tablet, aliases_body, cruise, drawn_trees, log_in, put_aliases, sale_body, tree, trees_of,
+  upload_body,
 }
 import ./scenes/helpers/samples {
   cruise_north, fir_codes, fir_codes_shown, latin_codes, ridge_body, set_up_ridge,
@@ -35,153 +34,7 @@ with scenarios
 
 const office_settings: [Str] = ["OFFICE_NAME=office", "OFFICE_PASSWORD=tall timber sale"]
 
-fn with_server(scene: fn()) { scenarios.run(main, settings: office_settings, scene) }
-
-test "a device gets one key, whatever case its name is in, even after a crash" {
-  with_server(() => {
-    office = log_in()
-    issued = office.post("/devices/Tablet-1/key", "")
-    expect issued.status() == 201 and issued.text_at("device") == "tablet-1"
-    expect issued.text_at("key").starts_with("key_")
-
-    kill()
-    start([])
-    expect outcome_in(office.post("/devices/TABLET-1/key", "")) == (409, "too_many_keys")
-  })
-}
-
-test "a key takes a login, and the password too if the login is old" {
-  with_server(() => {
-    expect anonymous().post("/devices/t1/key", "").status() == 401
-    office = log_in()
-    wait(11m)
-    expect office.post("/devices/t1/key", "").status() == 403
-    expect office.post("/devices/t1/key", `{"password":"tall timber sale"}`).status() == 201
-  })
-}
-
-test "a second key is refused with what to do about it, and the first still works" {
-  with_server(() => {
-    office = log_in()
-    tablet = add_tablet(office, "t1")
-    refused = office.post("/devices/t1/key", "")
-    expect outcome_in(refused) == (409, "too_many_keys")
-    expect refused.text_at("message") == "this device already has a key, so revoke that one first"
-    expect tablet.post("/uploads", upload_body(1, plot: 1)).status() == 201
-
-    expect office.delete("/devices/t1/key").status() == 204
-    expect office.post("/devices/t1/key", "").status() == 201
-  })
-}
-
-// These refusals come from libraries, whose words may be meant for a programmer.
-test "no refusal about an account or a key names a setting in the code" {
-  with_server(() => {
-    office = log_in()
-    once = office.with_header("idempotency-key", "a-key-that-is-used-twice")
-    expect once.post("/devices/t1/key", "").status() == 201
-    var refusals: List<Reply> = [
-      once.post("/devices/t1/key", ""),
-      office.post("/devices/t1/key", ""),
-      office.get("/uploads/progress"),
-      anonymous().get("/devices"),
-    ]
-    for weak in ["short", "password", "x".repeat(5_000), "x".repeat(70_000)] {
-      body = json.object().put("password", "tall timber sale").put("new_password", weak).finish()
-      refusals.push(office.put("/password", body))
-    }
-
-    wait(11m)
-    refusals.push(office.post("/devices/t2/key", ""))
-    refusals.push(office.post("/devices/t1/key", `{"password":"tall timber sale"}`))
-    refusals.push(office.post("/devices/t2/key", `{"password":"a wrong guess"}`))
-    refusals.push(anonymous().post("/login", `{"name":"office","password":"a wrong guess"}`))
-    for reply in refusals {
-      expect 400 <= reply.status() < 500 and not reply.text_at("message").contains("_")
-    }
-  })
-}
-
-test "a resent upload changes nothing, even after a power loss and a year" {
-  with_server(() => {
-    tablet = add_tablet(log_in(), "t1")
-    first = tablet.post("/uploads", upload_body(1, plot: 1))
-    expect first.status() == 201 and first.body == `{"device":"t1","sequence":1}`
-    saved = stored_rows("uploads")
-    expect saved.size == 1
-
-    power_loss()
-    start([])
-    move_clock(day * 365)
-    again = tablet.post("/uploads", upload_body(1, plot: 1))
-    expect again.status() == 200 and again.body == first.body
-
-    different = tablet.post("/uploads", upload_body(1, plot: 2))
-    expect outcome_in(different) == (409, "sequence_reused")
-    expect stored_rows("uploads") == saved
-  })
-}
-
-test "each device has its own sequence numbers, which may arrive in any order" {
-  with_server(() => {
-    office = log_in()
-    (one, two) = (add_tablet(office, "t1"), add_tablet(office, "t2"))
-    expect one.post("/uploads", upload_body(9, plot: 1)).status() == 201
-    expect one.post("/uploads", upload_body(3, plot: 2)).status() == 201
-    expect two.post("/uploads", upload_body(9, plot: 3)).status() == 201
-  })
-}
-
-test "a tablet can ask how far its own sequence numbers have got" {
-  with_server(() => {
-    office = log_in()
-    (one, two) = (add_tablet(office, "t1"), add_tablet(office, "t10"))
-    for sequence in [10, 9] {
-      _ = two.post("/uploads", upload_body(sequence, plot: sequence))
-    }
-
-    expect one.get("/uploads/progress").body == `{"device":"t1","highest_sequence":null}`
-    expect two.get("/uploads/progress").body == `{"device":"t10","highest_sequence":10}`
-  })
-}
-
-test "a plot takes one tally, whatever case its stand is in" {
-  with_server(() => {
-    office = log_in()
-    (one, two) = (add_tablet(office, "t1"), add_tablet(office, "t2"))
-    expect one.post("/uploads", upload_body(1, plot: 1)).status() == 201
-    for tablet in [one, two] {
-      refused = tablet.post("/uploads", upload_body(2, plot: 1, stand: "NORTH"))
-      expect outcome_in(refused) == (409, "plot_taken")
-    }
-
-    expect two.post("/uploads", upload_body(2, plot: 1, stand: "south")).status() == 201
-  })
-}
-
-test "an upload that's out of range is refused whole" {
-  with_server(() => {
-    tablet = add_tablet(log_in(), "t1")
-    bad_bodies = [
-      upload_body(1, plot: 1, [tree("DF", "0")]),
-      upload_body(1, plot: 1, [tree("DF", "-12")]),
-      upload_body(1, plot: 1, [tree("DF", "500.01")]),
-      upload_body(1, plot: 1, [tree("DF", "12.999")]),
-      upload_body(1, plot: 1, factor: "0"),
-      upload_body(1, plot: 1, factor: "1000.01"),
-      upload_body(1, plot: 1, [tree(" ")]),
-      upload_body(1, plot: 1, [tree("\u{200b}")]),
-      upload_body(1, plot: 1, [tree("x".repeat(61))]),
-      upload_body(-1, plot: 1),
-      upload_body(1, plot: -1),
-      upload_body(1, plot: 1, stand: ""),
-      upload_body(1, plot: 1, stand: "a/b"),
-      upload_body(1, plot: 1, List.filled(501, tree("DF"))),
-    ]
-    for body in bad_bodies { expect tablet.post("/uploads", body).status() == 400 }
-    expect tablet.post("/uploads", upload_body(1, plot: 1)).status() == 201
-  })
-}
+pub fn with_server(scene: fn()) { scenarios.run(main, settings: office_settings, scene) }
 
 test "a stand's table matches one that was worked out by hand" {
   with_server(() => {
@@ -331,59 +184,6 @@ test "no space or unseen character in Unicode makes a new species" {
   })
 }
 
-test "a revoked key stops at once, and the device's next key can't save an upload twice" {
-  with_server(() => {
-    office = log_in()
-    (lost, other) = (add_tablet(office, "t1"), add_tablet(office, "t2"))
-    expect lost.post("/uploads", upload_body(7, plot: 1)).status() == 201
-    expect office.delete("/devices/T1/key").status() == 204
-    expect office.delete("/devices/t3/key").status() == 404
-    expect lost.post("/uploads", upload_body(8, plot: 2)).status() == 401
-    expect other.post("/uploads", upload_body(1, plot: 3)).status() == 201
-
-    listed = office.get("/devices")
-    expect listed.json_at("items.0.has_key") == "false"
-    expect listed.int_at("items.0.highest_sequence") == 7
-    expect listed.json_at("items.1.has_key") == "true"
-
-    expect add_tablet(office, "t1").post("/uploads", upload_body(7, plot: 1)).status() == 200
-    expect office.get("/stands/north/table").int_at("plots") == 2
-  })
-}
-
-test "a new password ends the office's sessions, but not the tablets' keys" {
-  with_server(() => {
-    office = log_in()
-    tablet = add_tablet(office, "t1")
-    changed = log_in()
-      .put("/password", `{"password":"tall timber sale","new_password":"second growth cedar"}`)
-    expect office.get("/devices").status() == 401
-    expect office.with_login(changed).get("/devices").status() == 200
-    expect tablet.post("/uploads", upload_body(1, plot: 1)).status() == 201
-  })
-}
-
-test "a withdrawn tally makes way for its correction, and a resend doesn't bring it back" {
-  with_server(() => {
-    office = log_in()
-    tablet = add_tablet(office, "t1")
-    wrong = upload_body(1, plot: 1)
-    corrected = upload_body(2, plot: 1, [tree("WH")])
-    expect tablet.post("/uploads", wrong).status() == 201
-    expect outcome_in(tablet.post("/uploads", corrected)) == (409, "plot_taken")
-
-    expect office.delete("/devices/t1/uploads/2").status() == 404
-    expect office.delete("/devices/t1/uploads/1").status() == 204
-    expect tablet.post("/uploads", wrong).status() == 200
-    expect office.get("/stands/north/table").status() == 404
-
-    expect tablet.post("/uploads", corrected).status() == 201
-    expect office.delete("/devices/t1/uploads/1").status() == 204
-    shown = office.get("/stands/north/table")
-    expect shown.int_at("plots") == 1 and shown.text_at("rows.0.species") == "WH"
-  })
-}
-
 test "the office pages through stands, and sees who sent each plot" {
   with_server(() => {
     office = log_in()
@@ -512,128 +312,6 @@ fn expect_stand(office: TestClient, stand: Stand, model: Model) {
   expect shown.stand == stand.path and shown.plots == plots.size
   cruise_model.expect_rows(shown.rows, plots.map(plot => model.without_codes(plot)))
   expect sheet_lines(as_sheet.body)[1..] == shown.sheet_lines()
-}
-
-// An upload as it goes over the wire.
-fn raw_upload(key: Str, body: Str) -> Text {
-  "POST /uploads HTTP/1.1\r\nHost: 127.0.0.1\r\nConnection: close\r\n"
-    + "Authorization: Bearer {key}\r\nContent-Type: application/json\r\n"
-    + "Content-Length: {body.size}\r\n\r\n{body}"
-}
-
-test "a tablet that loses its signal partway through an upload sends it again" {
-  with_server(() => {
-    office = log_in()
-    request = raw_upload(issue_key(office, "t1"), upload_body(1, plot: 1))
-    for size in 1..request.size by 7 {
-      (reply, _) = fakes.send_request(8090, request[..size], half_close: true, read_delay_ms: 0)
-      expect reply != "refused" and not reply.starts_with("HTTP/1.1 2")
-    }
-
-    expect office.get("/stands/north/table").status() == 404
-
-    for status in [201, 200] {
-      (reply, _) = fakes.send_request(8090, request, half_close: false, read_delay_ms: 5_000)
-      expect reply.starts_with("HTTP/1.1 {status}")
-    }
-
-    expect office.get("/stands/north/table").int_at("rows.0.trees_counted") == 1
-  })
-}
-
-test "of several copies that arrive together, just one is saved" {
-  with_server(() => {
-    office = log_in()
-    tablet = add_tablet(office, "t1")
-    statuses = simulate(only: [], () => {
-      tasks.map_index(3, _ => tablet.post("/uploads", upload_body(1, plot: 1)).status())
-    })
-
-    expect statuses.sorted() == [200, 200, 201]
-    expect office.get("/stands/north/table").int_at("rows.0.trees_counted") == 1
-  })
-}
-
-test "of two tablets that send one plot together, just one is saved" {
-  with_server(() => {
-    office = log_in()
-    tablets = [add_tablet(office, "t1"), add_tablet(office, "t2")]
-    outcomes = simulate(only: [], () => {
-      tasks.map_index(2, i => outcome_in(tablets[i].post("/uploads", upload_body(1, plot: 1))))
-    })
-
-    expect outcomes.has((201, none)) and outcomes.has((409, "plot_taken"))
-    expect office.get("/stands/north/table").int_at("plots") == 1
-  })
-}
-
-// Each run has a different fault: a crash, a power loss, a full disk or a failed sync.
-test "whatever fails, an acknowledged tally is kept and a resend isn't counted twice" {
-  with_server(() => {
-    office = log_in()
-    tablet = add_tablet(office, "t1")
-    replies = simulate(() => tasks.map_index(3, i => tablet.post("/uploads", upload_body(i, i))))
-
-    for i, reply in replies {
-      status = tablet.post("/uploads", upload_body(i, i)).status()
-      expect status == 200 or (status == 201 and reply.end is not :status(201))
-    }
-
-    power_loss()
-    start([])
-    shown = office.get("/stands/north/table")
-    expect shown.int_at("plots") == 3 and shown.int_at("rows.0.trees_counted") == 3
-  })
-}
-
-test "only a new upload shows that nothing can be saved" {
-  with_server(() => {
-    tablet = add_tablet(log_in(), "t1")
-    expect tablet.post("/uploads", upload_body(1, plot: 1)).status() == 201
-
-    set_disk_fault(:full)
-    expect tablet.post("/uploads", upload_body(2, plot: 2)).status() == 507
-    expect anonymous().get("/healthz").status() == 200
-    expect tablet.get("/uploads/progress").status() == 200
-    expect tablet.post("/uploads", upload_body(1, plot: 1)).status() == 200
-
-    set_disk_fault(:ok)
-    wait(1m)
-    expect tablet.post("/uploads", upload_body(2, plot: 2)).status() == 201
-  })
-}
-
-// A resend saves nothing itself, so its 200 mustn't get ahead of the first copy's save.
-test "whatever fails, a resend is acknowledged only once its tally is safe" {
-  with_server(() => {
-    tablet = add_tablet(log_in(), "t1")
-    body = upload_body(1, plot: 1)
-    replies = simulate(() => tasks.map_index(3, _ => tablet.post("/uploads", body)))
-
-    power_loss()
-    start([])
-    if replies.any(reply => reply.end is :status(200) | :status(201)) {
-      expect tablet.post("/uploads", body).status() == 200
-    }
-  })
-}
-
-test "whatever fails, an acknowledged withdrawal or revocation stays done" {
-  with_server(() => {
-    office = log_in()
-    tablet = add_tablet(office, "t1")
-    expect tablet.post("/uploads", upload_body(1, plot: 1)).status() == 201
-    replies = simulate(() => tasks.map_index(3, i => match i {
-      0 => office.delete("/devices/t1/uploads/1")
-      1 => office.delete("/devices/t1/key")
-      else => tablet.post("/uploads", upload_body(1, plot: 1))
-    }))
-
-    power_loss()
-    start([])
-    if replies[0].end is :status(204) { expect office.get("/stands/north/table").status() == 404 }
-    if replies[1].end is :status(204) { expect tablet.get("/uploads/progress").status() == 401 }
-  })
 }
 
 test "a sale is made, replaced and removed, whatever case its names are in" {
