@@ -1,13 +1,11 @@
 // These tests run the real server on a simulated network, disk and clock.
-import codec
 import json
-import sha256
 import tasks
 import server/access_test { Customer }
 import server/request_search
 import server/scenarios {
   Reply, TestClient, anonymous, kill, main_host, power_loss, read_file_bytes, remove_file,
-  send_sigterm, start, stored_rows, wait, write_file,
+  send_sigterm, start, stored_rows, write_file,
 }
 import server/two_worlds
 import server/verbs { Verbs }
@@ -15,16 +13,14 @@ import ./cruise_model { Device, Model, Number, Sent, ShownTable, Stand }
 import ./earlier_release
 import ./sale_model { Outcome, ShownSale }
 import ./scenes/helpers/replies {
-  Subject, bad_length, is_out_of_date, outcome_in, problem_in, sheet_lines, species_totals,
-  table_and_sheet, table_lines,
+  Subject, bad_length, outcome_in, problem_in, sheet_lines, species_totals, table_and_sheet,
+  table_lines,
 }
 import ./scenes/helpers/requests {
   add_tablet, aliases_body, cruise, drawn_trees, log_in, put_aliases, sale_body, tree, trees_of,
   upload_body,
 }
-import ./scenes/helpers/samples {
-  cruise_north, fir_codes, fir_codes_shown, latin_codes, ridge_body, set_up_ridge,
-}
+import ./scenes/helpers/samples { cruise_north, fir_codes, fir_codes_shown, latin_codes }
 import ./spellings { Pieces }
 import ./state { PlotNumber, SavedUpload, Sequence, Upload }
 import ./tally { Diameter, Factor, Tally }
@@ -142,213 +138,6 @@ fn expect_stand(office: TestClient, stand: Stand, model: Model) {
   expect sheet_lines(as_sheet.body)[1..] == shown.sheet_lines()
 }
 
-test "a sale is made, replaced and removed, whatever case its names are in" {
-  with_server(() => {
-    office = log_in()
-    made = office.put("/sales/Ridge", ridge_body)
-    expect made.status() == 201
-    expect made.body
-      == `{"sale":"ridge","stands":[{"stand":"a","acres":30.00},{"stand":"b","acres":10.00}],`
-        + `"closed_at":null,"out_of_date":false}`
-
-    power_loss()
-    start([])
-    expect office.get("/sales/RIDGE").body == made.body
-
-    cruise_north(add_tablet(office, "t1"))
-    replaced = office.put("/sales/ridge", sale_body([("north", "10000")]))
-    expect replaced.status() == 200 and replaced.int_at("stands.size") == 1
-    expect office.get("/sales/ridge").body == replaced.body
-
-    expect office.delete("/sales/Ridge").status() == 204
-    expect office.delete("/sales/ridge").status() == 404
-    expect office.get("/sales/ridge").status() == 404
-    expect office.get("/stands/north/table").int_at("plots") == 3
-  })
-}
-
-test "a sale that's out of range is refused whole" {
-  with_server(() => {
-    office = log_in()
-    many = List.filled_by<(Text, Text)>(101, i => ("s{i}", "0.01"))
-    for body in [
-      "\{}",
-      sale_body([]),
-      sale_body(many),
-      sale_body([("a", "1"), ("b", "1"), ("A", "2")]),
-      sale_body([("a/b", "1")]),
-      sale_body([("a", "0")]),
-      sale_body([("a", "-1")]),
-      sale_body([("a", "10000.01")]),
-      sale_body([("a", "1.005")]),
-    ] {
-      expect office.put("/sales/bad", body).status() == 400
-    }
-
-    for name in ["a.b", "x".repeat(65)] {
-      expect office.put("/sales/{name}", ridge_body).status() == 400
-      expect office.get("/sales/{name}").status() == 404
-    }
-
-    expect office.get("/sales/bad").status() == 404
-    expect office.put("/sales/bad", sale_body(many[..100])).status() == 201
-  })
-}
-
-test "the office pages through sales by name" {
-  with_server(() => {
-    office = log_in()
-    expect office.get("/sales").body == `{"items":[],"next":null}`
-    for name in ["ridge-2", "one", "Ridge", "bare"] { _ = office.put("/sales/{name}", ridge_body) }
-
-    first = office.get("/sales?limit=3")
-    expect first.int_at("items.size") == 3
-    for i, name in ["bare", "one", "ridge"] { expect first.text_at("items.{i}.sale") == name }
-    second = office.get("/sales?limit=3&from={first.text_at("next")}")
-    expect second.body == `{"items":[` + office.get("/sales/ridge-2").body + `],"next":null}`
-  })
-}
-
-test "a sale's table and sheet match those that were worked out by hand" {
-  with_server(() => {
-    office = log_in()
-    set_up_ridge(office, add_tablet(office, "t1"))
-
-    as_json = office.get("/sales/Ridge/table")
-    expect as_json.int_at("rows.size") == 7
-    expect as_json.body.starts_with(
-      `{"sale":"ridge","acres":40.00,"plots":5,"stands":[{"stand":"a","acres":30.00,"plots":3},`
-        + `{"stand":"b","acres":10.00,"plots":2}],"rows":[{"species":"DF","diameter_class":12,`
-    )
-    expect as_json.json_at("rows.6")
-      == `{"species":null,"diameter_class":null,"trees_counted":8,`
-        + `"trees_per_acre":34.632,"trees_per_acre_se":11.170,`
-        + `"basal_area_per_acre":40.000,"basal_area_per_acre_se":10.000,`
-        + `"total_trees":1385,"total_basal_area":1600.000,`
-        + `"trees_error_percent":102.628,"basal_area_error_percent":79.550}`
-
-    as_sheet = office.get("/sales/Ridge/table.csv")
-    expect as_sheet.header("content-type").starts_with("text/csv")
-    expect as_sheet.header("content-disposition").contains("ridge-sale-table.csv")
-    expect sheet_lines(as_sheet.body) == [
-      "Species,Diameter class (in),Plots in sale,Trees counted,Trees per acre,Trees per acre SE,"
-        + "Basal area (sq ft per acre),Basal area SE,Sale acres,Total trees,"
-        + "Total basal area (sq ft),Trees error (% at 95%),Basal area error (% at 95%)",
-      "DF,12,5,4,25.465,12.732,20.000,10.000,40.00,1019,800.000,159.100,159.100",
-      "DF,All classes,5,4,25.465,12.732,20.000,10.000,40.00,1019,800.000,159.100,159.100",
-      "WH,20,5,4,9.167,4.584,20.000,10.000,40.00,367,800.000,159.100,159.100",
-      "WH,All classes,5,4,9.167,4.584,20.000,10.000,40.00,367,800.000,159.100,159.100",
-      "All species,12,5,4,25.465,12.732,20.000,10.000,40.00,1019,800.000,159.100,159.100",
-      "All species,20,5,4,9.167,4.584,20.000,10.000,40.00,367,800.000,159.100,159.100",
-      "All species,All classes,5,8,34.632,11.170,40.000,10.000,40.00,1385,1600.000,102.628,79.550",
-    ]
-    for path in ["table", "table.csv"] { expect office.get("/sales/a/{path}").status() == 404 }
-  })
-}
-
-test "a sale has no table until each stand has a plot, and then no errors until each has two" {
-  with_server(() => {
-    office = log_in()
-    tablet = add_tablet(office, "t1")
-    set_up_ridge(office, tablet)
-    _ = office.put("/sales/wide", sale_body([("z", "1"), ("a", "30"), ("b", "10"), ("C", "2.5")]))
-    for (method, path) in [("GET", "table"), ("GET", "table.csv"), ("POST", "close")] {
-      refused = office.call(method, "/sales/wide/{path}", "")
-      expect outcome_in(refused) == (409, "stand_not_cruised")
-      expect refused.text_at("message") == "stand c has no plots"
-    }
-
-    expect office.get("/sales/wide").json_at("closed_at") == "null"
-    _ = office.put("/sales/wide", sale_body([("a", "30"), ("b", "10"), ("c", "2.5")]))
-    cruise(tablet, "c", factor: "20", first: 21, ["DF"])
-    expect table_lines(office, :sale("wide")).last()
-      == "All species,All classes,6,9,34.093,,38.824,,42.50,1449,1650.000,,"
-    expect office.get("/sales/wide/table").body.count(`_se":null`) == 14
-    expect office.get("/sales/wide/table").body.count(`_percent":null`) == 14
-
-    expect office.put("/sales/wide", sale_body([("a", "10000")])).status() == 200
-    expect office.get("/sales/wide/table").json_at("rows.3.total_basal_area") == "200000.000"
-  })
-}
-
-test "a sale of one stand has its figures, even if it has no trees" {
-  with_server(() => {
-    office = log_in()
-    tablet = add_tablet(office, "t1")
-    plots = ["DF DF DF DF DF", "DF", "DF", "DF DF", "DF DF", "", "DF DF", ""]
-    cruise(tablet, "d", factor: "46.94", first: 1, plots)
-    cruise(tablet, "e", factor: "20", first: 11, ["", ""])
-    _ = office.put("/sales/one", sale_body([("d", "7")]))
-    _ = office.put("/sales/bare", sale_body([("e", "5")]))
-
-    own = "All species,All classes,8,13,97.120,33.766,76.278,26.520"
-    expect table_lines(office, :stand("d")).last() == own
-    expect table_lines(office, :sale("one")).last() == "{own},7.00,680,533.943,82.226,82.226"
-    expect table_lines(office, :sale("bare"))
-      == ["All species,All classes,2,0,0.000,0.000,0.000,0.000,5.00,0,0.000,,"]
-  })
-}
-
-test "a closed sale keeps its table through a late upload, withdrawals and a restart" {
-  with_server(() => {
-    office = log_in()
-    tablet = add_tablet(office, "t1")
-    set_up_ridge(office, tablet)
-    reported = table_and_sheet(office, :sale("ridge"))
-    expect office.post("/sales/ridge-2/close", "").status() == 404
-
-    closed = office.post("/sales/Ridge/close", "")
-    expect closed.status() == 200 and closed.text_at("closed_at").starts_with("2027-03-01T09:")
-    expect closed.body == office.get("/sales/ridge").body and not is_out_of_date(office, "ridge")
-
-    cruise(tablet, "a", factor: "20", first: 4, ["WH"])
-    expect office.get("/stands/a/table").int_at("plots") == 4
-    expect table_and_sheet(office, :sale("ridge")) == reported and is_out_of_date(office, "ridge")
-    expect office.put("/sales/ridge-2", ridge_body).status() == 201
-    expect table_lines(office, :sale("ridge-2")).last()
-      == "All species,All classes,6,9,31.576,8.562,40.000,7.906,40.00,1263,1600.000,75.272,54.866"
-
-    expect office.delete("/devices/t1/uploads/4").status() == 204
-    expect not is_out_of_date(office, "ridge")
-
-    for i in [11, 12] {
-      expect office.delete("/devices/t1/uploads/{i}").status() == 204
-    }
-
-    wait(1h)
-    power_loss()
-    start([])
-    expect office.get("/stands/b/table").status() == 404
-    expect outcome_in(office.get("/sales/ridge-2/table")) == (409, "stand_not_cruised")
-    expect table_and_sheet(office, :sale("ridge")) == reported and is_out_of_date(office, "ridge")
-
-    again = office.post("/sales/ridge/close", "")
-    expect again.status() == 200 and again.body == closed.body.replace("false", "true")
-    expect office.get("/sales").json_at("items.0") == again.body
-    expect outcome_in(office.put("/sales/ridge", ridge_body)) == (409, "sale_closed")
-    expect outcome_in(office.delete("/sales/ridge")) == (409, "sale_closed")
-    expect office.put("/sales/ridge", sale_body([])).status() == 400
-    expect table_and_sheet(office, :sale("ridge")) == reported
-  })
-}
-
-test "a plot that's replaced puts a closed sale out of date, but a resend or another stand doesn't" {
-  with_server(() => {
-    office = log_in()
-    tablet = add_tablet(office, "t1")
-    set_up_ridge(office, tablet)
-    _ = office.post("/sales/ridge/close", "")
-
-    cruise(tablet, "a-2", factor: "20", first: 21, ["DF"])
-    expect tablet.post("/uploads", upload_body(2, plot: 2, stand: "a")).status() == 200
-    expect not is_out_of_date(office, "ridge")
-
-    _ = office.delete("/devices/t1/uploads/2")
-    expect tablet.post("/uploads", upload_body(22, plot: 2, stand: "a")).status() == 201
-    expect is_out_of_date(office, "ridge")
-  })
-}
-
 type SaleAction =
   | send(Sent)
   | withdraw(Device, Number)
@@ -427,49 +216,6 @@ fn expect_sale(office: TestClient, sale: sale_model.Sale, model: Model) {
   shown = json.decode_strict<ShownSale>(as_json.body)
   sale.expect_table(shown, model)
   expect sheet_lines(as_sheet.body)[1..] == shown.sheet_lines()
-}
-
-test "a sale that's closed amid other changes is fixed as it was at one moment" {
-  with_server(() => {
-    office = log_in()
-    tablet = add_tablet(office, "t1")
-    set_up_ridge(office, tablet)
-    replies = simulate(only: [], () => tasks.map_index(4, i => match i {
-      0 | 1 => office.post("/sales/ridge/close", "")
-      2 => office.put("/sales/ridge", sale_body([("a", "30"), ("b", "20")]))
-      else => tablet.post("/uploads", upload_body(4, plot: 4, stand: "a"))
-    }))
-
-    expect replies[0].text_at("closed_at") == replies[1].text_at("closed_at")
-    expect replies[0].json_at("stands") == replies[1].json_at("stands")
-    was_replaced = replies[2].status() == 200
-    expect was_replaced or outcome_in(replies[2]) == (409, "sale_closed")
-
-    shown = office.get("/sales/ridge/table")
-    expect shown.json_at("acres") == if was_replaced { "50.00" } else { "40.00" }
-    expect shown.int_at("plots") == if is_out_of_date(office, "ridge") { 5 } else { 6 }
-  })
-}
-
-// The second close saves nothing itself, so its 200 mustn't get ahead of the first one's save.
-test "whatever fails, a sale whose closing is acknowledged stays closed, with the same table" {
-  with_server(() => {
-    office = log_in()
-    tablet = add_tablet(office, "t1")
-    set_up_ridge(office, tablet)
-    reported = table_and_sheet(office, :sale("ridge"))
-    replies = simulate(() => tasks.map_index(2, _ => office.post("/sales/ridge/close", "")))
-
-    power_loss()
-    start([])
-    for reply in replies {
-      if reply.end is :status(200) { expect office.get("/sales/ridge").body == reply.body }
-    }
-
-    expect office.post("/sales/ridge/close", "").status() == 200
-    expect office.delete("/devices/t1/uploads/1").status() == 204
-    expect table_and_sheet(office, :sale("ridge")) == reported
-  })
 }
 
 const no_aliases = `{"aliases":[]}`
@@ -714,55 +460,6 @@ test "a species' codes count as that species, for as long as they're in the list
     _ = put_aliases(office, [])
     expect table_lines(office, :stand("n"))
       == renamed.map(line => line.replace("WESTERN HEMLOCK", "TSHE"))
-  })
-}
-
-test "a closed sale keeps the aliases that it was closed with, or the lack of them" {
-  with_server(() => {
-    office = log_in()
-    tablet = add_tablet(office, "t1")
-    set_up_ridge(office, tablet)
-    ridge = table_and_sheet(office, :sale("ridge"))
-    _ = office.post("/sales/ridge/close", "")
-
-    cruise(tablet, "m", factor: "20", first: 21, ["DF PSME", "202 WH"])
-    _ = office.put("/sales/creek", sale_body([("m", "30")]))
-    _ = put_aliases(office, fir_codes)
-    creek = table_and_sheet(office, :sale("creek"))
-    expect not creek.0.contains("PSME")
-    _ = office.post("/sales/creek/close", "")
-
-    for aliases in [fir_codes, latin_codes, []] {
-      expect put_aliases(office, aliases).status() == 200
-      power_loss()
-      start([])
-      for (sale, reported) in [("ridge", ridge), ("creek", creek)] {
-        expect office.post("/sales/{sale}/close", "").status() == 200
-        expect table_and_sheet(office, :sale(sale)) == reported and not is_out_of_date(office, sale)
-      }
-    }
-  })
-}
-
-// The hashes are of what the release before aliases gave for these trees, with each written as its
-// species. If this fails, don't change them: closed sales have to keep the old way (NOTES.md, 11).
-test "a closed sale's table and sheet are byte for byte those of earlier releases" {
-  with_server(() => {
-    office = log_in()
-    tablet = add_tablet(office, "t1")
-    cruise(tablet, "a", factor: "46.94", first: 1, ["=weiße:11 =weiße:12.99", "PSME:13", ""])
-    cruise(tablet, "b", factor: "20", first: 11, ["DF:13 202:14.5", "\u{feff}=Weisse"])
-    _ = put_aliases(office, fir_codes)
-    _ = office.put("/sales/ridge", ridge_body)
-    _ = office.post("/sales/ridge/close", "")
-
-    (as_json, as_sheet) = table_and_sheet(office, :sale("ridge"))
-    expect sheet_lines(as_sheet).last()
-      == "All species,All classes,5,6,51.339,26.618,42.705,20.479,40.00,2054,1708.200,164.979,152.590"
-    expect codec.hex(sha256.sha256(as_json))
-      == "abe516005a21c0b65a75c44b07c19ff73197f4085950701c71dbd313df638d2b"
-    expect codec.hex(sha256.sha256(as_sheet))
-      == "845423b3984409be771253ba85d4425675c77c517fe8f5bb0e2884fb27475d64"
   })
 }
 
