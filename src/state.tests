@@ -1,5 +1,5 @@
 // These break the rules on purpose. The routes never do, so nothing else would notice a weak one.
-// A fake change can't have a device's key, so main.tests tries that rule on a server.
+// A fake change can't have a device's key, so scenes/access.tests tries that rule on a server.
 
 fn saved_plot(plot: PlotNumber, is_withdrawn: Bool = false) -> SavedUpload {
   upload = Upload { stand: "north", plot, tally: Tally { factor: 20, trees: [] } }
