@@ -1,9 +1,10 @@
 // The office's login, and the tablets' keys.
 import json
-import server/scenarios { Reply, anonymous, kill, start, wait }
+import server/scenarios { Reply, anonymous, as_user, kill, start, wait }
 import /src/main { with_server }
-import ./helpers/replies { outcome_in }
-import ./helpers/requests { add_tablet, log_in, upload_body }
+import ./helpers/replies { outcome_in, problem_in }
+import ./helpers/requests { add_tablet, issue_key, log_in, upload_body }
+import ./helpers/samples { cruise_n }
 
 with scenarios
 
@@ -101,5 +102,52 @@ test "a new password ends the office's sessions, but not the tablets' keys" {
     expect office.get("/devices").status() == 401
     expect office.with_login(changed).get("/devices").status() == 200
     expect tablet.post("/uploads", upload_body(1, plot: 1)).status() == 201
+  })
+}
+
+test "logging out ends just that session" {
+  with_server(() => {
+    (office, second) = (log_in(), log_in())
+    tablet = add_tablet(office, "t1")
+    expect second.post("/logout", "").status() == 204
+    expect second.get("/stands").status() == 401
+    expect office.get("/stands").status() == 200
+    expect tablet.get("/uploads/progress").status() == 200
+  })
+}
+
+fn try_login(name: Str, password: Str) -> Reply {
+  anonymous().post("/login", json.object().text("name", name).text("password", password).finish())
+}
+
+test "the settings add an account under a new name, but don't change a password" {
+  with_server(() => {
+    cruise_n(add_tablet(log_in(), "t1"))
+    start(["OFFICE_NAME=office", "OFFICE_PASSWORD=second growth cedar"])
+    expect try_login("office", "tall timber sale").status() == 200
+    expect try_login("office", "second growth cedar").status() == 401
+
+    start(["OFFICE_NAME=annex", "OFFICE_PASSWORD=second growth cedar"])
+    annex = as_user("annex").with_login(try_login("annex", "second growth cedar"))
+    expect annex.get("/stands").json_at("items") == `[{"stand":"n","plots":2}]`
+    expect try_login("office", "tall timber sale").status() == 200
+  })
+}
+
+test "the office pages through devices by name, up to 200 at a time" {
+  with_server(() => {
+    office = log_in()
+    for device in ["t1", "t2", "t10"] { _ = issue_key(office, device) }
+
+    first = office.get("/devices?limit=2")
+    expect first.int_at("items.size") == 2
+    expect first.text_at("items.0.device") == "t1" and first.text_at("items.1.device") == "t10"
+    second = office.get("/devices?limit=2&from={first.text_at("next")}")
+    expect second.int_at("items.size") == 1 and second.text_at("items.0.device") == "t2"
+    expect second.json_at("next") == "null"
+
+    for limit in [0, 201] {
+      expect problem_in(office.get("/devices?limit={limit}")).0 == "limit"
+    }
   })
 }

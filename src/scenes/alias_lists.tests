@@ -2,9 +2,9 @@
 import server/scenarios { Reply, TestClient, power_loss, start }
 import /src/main { with_server }
 import /src/spellings { Pieces }
-import ./helpers/replies { bad_length, problem_in }
+import ./helpers/replies { bad_length, problem_in, table_lines }
 import ./helpers/requests { add_tablet, aliases_body, log_in, put_aliases, tree, upload_body }
-import ./helpers/samples { fir_codes, fir_codes_shown, latin_codes }
+import ./helpers/samples { cruise_n, fir_codes, fir_codes_shown, latin_codes }
 
 with scenarios
 
@@ -133,6 +133,19 @@ test "the longest list of aliases fits, even if it's escaped" {
     escaped = aliases_body(longest).replace("🌲", `\ud83c\udf32`)
     expect office.put("/species/aliases", escaped).status() == 200
     expect office.get("/species/aliases").body == aliases_body(longest)
+  })
+}
+
+test "a body of 256 KiB is accepted, and one of a byte more leaves the list as it was" {
+  with_server(() => {
+    office = log_in()
+    cruise_n(add_tablet(office, "t1"))
+    largest = aliases_body([("red oak", "QURU")]).pad_end(262_144)
+    expect office.put("/species/aliases", largest).status() == 200
+    expect office.put("/species/aliases", no_aliases.pad_end(262_145)).status() == 413
+
+    expect office.get("/species/aliases").body == aliases_body([("RED OAK", "QURU")])
+    expect table_lines(office, :stand("n")).has("QURU,12,2,2,25.465,25.465,20.000,20.000")
   })
 }
 

@@ -1,7 +1,7 @@
 // Making and listing sales, and the table of one that's open.
 import server/scenarios { power_loss, start }
 import /src/main { with_server }
-import ./helpers/replies { outcome_in, sheet_lines, table_lines }
+import ./helpers/replies { outcome_in, problem_in, sheet_lines, table_lines }
 import ./helpers/requests { add_tablet, cruise, log_in, sale_body }
 import ./helpers/samples { cruise_north, ridge_body, set_up_ridge }
 
@@ -57,6 +57,22 @@ test "a sale that's out of range is refused whole" {
 
     expect office.get("/sales/bad").status() == 404
     expect office.put("/sales/bad", sale_body(many[..100])).status() == 201
+  })
+}
+
+test "a refused sale names the field that's at fault, and its own name comes first" {
+  with_server(() => {
+    office = log_in()
+    twice = sale_body([("n", "10"), ("N", "10")])
+    for (name, field, message) in [
+      ("x", "stands", "stands: can't have a stand twice"),
+      ("a.b", "sale", "sale: must be 1 to 64 letters, digits, hyphens or underscores"),
+    ] {
+      refused = office.put("/sales/{name}", twice)
+      expect problem_in(refused).0 == field and refused.text_at("message") == message
+    }
+
+    expect office.get("/sales").int_at("items.size") == 0
   })
 }
 

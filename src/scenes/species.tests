@@ -2,9 +2,9 @@
 import server/scenarios
 import /src/main { with_server }
 import /src/spellings { Kind, Spelling }
-import ./helpers/replies { sheet_lines, species_totals, table_lines }
+import ./helpers/replies { outcome_in, sheet_lines, species_totals, table_lines }
 import ./helpers/requests { add_tablet, cruise, log_in, tree, trees_of, upload_body }
-import ./helpers/samples { ridge_body }
+import ./helpers/samples { cruise_n, ridge_body }
 
 with scenarios
 
@@ -26,6 +26,24 @@ test "species that read the same share their rows" {
       "All species,12,4,4,25.465,0.000,20.000,0.000",
       "All species,All classes,4,4,25.465,0.000,20.000,0.000",
     ]
+  })
+}
+
+test "the spaces inside a species count in the list of plots and in a resend, but not in a table" {
+  with_server(() => {
+    office = log_in()
+    tablet = add_tablet(office, "t1")
+    cruise_n(tablet)
+    plots = office.get("/stands/n/plots")
+    expect plots.text_at("items.1.trees.0.species") == "RED  OAK"
+    expect plots.text_at("items.1.trees.1.species") == "RED OAK"
+
+    lines = table_lines(office, :stand("n"))
+    expect lines.has("RED OAK,12,2,2,25.465,25.465,20.000,20.000")
+    expect lines.last() == "All species,All classes,2,4,42.781,8.149,40.000,0.000"
+
+    respaced = upload_body(2, plot: 2, [tree("red oak"), tree("Red oak")], stand: "n")
+    expect outcome_in(tablet.post("/uploads", respaced)) == (409, "sequence_reused")
   })
 }
 

@@ -116,3 +116,12 @@ test "the office pages through stands, and sees who sent each plot" {
     expect second.int_at("items.0.sequence") == 3 and second.json_at("next") == "null"
   })
 }
+
+test "a stand that doesn't exist has an empty list of plots, but no table" {
+  with_server(() => {
+    office = log_in()
+    plots = office.get("/stands/none/plots")
+    expect plots.status() == 200 and plots.int_at("items.size") == 0
+    expect office.get("/stands/none/table").status() == 404
+  })
+}

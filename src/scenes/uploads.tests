@@ -1,8 +1,9 @@
 // Uploads, resends and withdrawals, while nothing fails.
 import server/scenarios { day, move_clock, power_loss, start, stored_rows }
 import /src/main { with_server }
-import ./helpers/replies { outcome_in }
+import ./helpers/replies { outcome_in, table_lines }
 import ./helpers/requests { add_tablet, log_in, tree, upload_body }
+import ./helpers/samples { cruise_n }
 
 with scenarios
 
@@ -23,6 +24,18 @@ test "a resent upload changes nothing, even after a power loss and a year" {
     different = tablet.post("/uploads", upload_body(1, plot: 2))
     expect outcome_in(different) == (409, "sequence_reused")
     expect stored_rows("uploads") == saved
+  })
+}
+
+test "a resend has the same trees in the same order, however it writes them" {
+  with_server(() => {
+    tablet = add_tablet(log_in(), "t1")
+    cruise_n(tablet)
+    swapped = upload_body(1, plot: 1, [tree("WH", "20"), tree("DF")], stand: "n")
+    expect outcome_in(tablet.post("/uploads", swapped)) == (409, "sequence_reused")
+
+    rewritten = upload_body(1, plot: 1, [tree(" df", "12.00"), tree("wh", "20.0")], stand: "N")
+    expect tablet.post("/uploads", rewritten).status() == 200
   })
 }
 
@@ -105,5 +118,25 @@ test "a withdrawn tally makes way for its correction, and a resend doesn't bring
     expect office.delete("/devices/t1/uploads/1").status() == 204
     shown = office.get("/stands/north/table")
     expect shown.int_at("plots") == 1 and shown.text_at("rows.0.species") == "WH"
+  })
+}
+
+test "of two refused corrections, the first to be resent after a withdrawal is saved" {
+  with_server(() => {
+    office = log_in()
+    tablet = add_tablet(office, "t1")
+    cruise_n(tablet)
+    older = upload_body(3, plot: 1, [tree("DF", "14")], stand: "n")
+    newer = upload_body(4, plot: 1, [tree("DF", "16")], stand: "n")
+    for body in [older, newer] {
+      expect outcome_in(tablet.post("/uploads", body)) == (409, "plot_taken")
+    }
+
+    expect office.delete("/devices/t1/uploads/1").status() == 204
+    expect tablet.post("/uploads", older).status() == 201
+    expect outcome_in(tablet.post("/uploads", newer)) == (409, "plot_taken")
+    expect tablet.get("/uploads/progress").int_at("highest_sequence") == 3
+    expect table_lines(office, :stand("n")).last()
+      == "All species,All classes,2,3,34.819,16.110,30.000,10.000"
   })
 }

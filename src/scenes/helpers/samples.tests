@@ -13,6 +13,16 @@ pub fn cruise_north(tablet: TestClient) {
   }
 }
 
+// Two plots of the stand "n", the second with one species that's spaced in two ways.
+pub fn cruise_n(tablet: TestClient) {
+  for body in [
+    upload_body(1, plot: 1, [tree("DF"), tree("WH", "20")], stand: "n"),
+    upload_body(2, plot: 2, [tree("red  oak"), tree("Red oak")], stand: "n"),
+  ] {
+    expect tablet.post("/uploads", body).status() == 201
+  }
+}
+
 pub const ridge_body = `{"stands":[{"stand":"B","acres":10},{"stand":"a","acres":30}]}`
 
 pub fn set_up_ridge(office: TestClient, tablet: TestClient) {
