@@ -3,7 +3,7 @@ import error
 import json { Json }
 import server/http { Request, Response, Staff }
 import server/verbs { Verbs }
-import ./species { Species }
+import ./species { AliasName }
 import ./state { Alias, Aliases, database, max_aliases }
 
 pub fn add_routes(edit router: http.Router<Text>) {
@@ -24,20 +24,18 @@ fn view_of(aliases: Aliases) -> ListView {
 
 fn show_aliases(_: Staff<Text>) -> ListView { view_of(database.state().aliases()) }
 
-// The office edits its list by sending it back, so a name has to fit as it's shown too. Capitals
-// can be longer, as SS is for ß. A list that's already saved may have longer names.
-type SentName = Species
-  where not species.is_blank(it), "must be 1 to 60 characters",
-    spelled(it).char_count() <= 60, "must be 1 to 60 characters as it's shown, in capitals"
-
-data SentAlias { code: SentName, species: SentName }
+data SentAlias { code: AliasName, species: AliasName }
 
 type SentAliases = List<SentAlias> where it.size <= max_aliases
 
 data SentList is Json { aliases: SentAliases }
 
 fn SentList.to_aliases(self) -> Aliases {
-  named = @aliases.map(sent => Alias { code: spelled(sent.code), species: spelled(sent.species) })
+  named = @aliases.map(sent => Alias {
+    code: species.typed_in_table(sent.code),
+    species: species.typed_in_table(sent.species),
+  })
+
   for at, alias in named {
     if named[..at].any(earlier => earlier.code == alias.code) {
       fail bad_code(at, "repeats an earlier entry's code")
@@ -54,9 +52,6 @@ fn SentList.to_aliases(self) -> Aliases {
 fn bad_code(at: Int, reason: error.Sentence) -> error.Error {
   error.with_field(error.bad_request(reason), "aliases[{at}].code")
 }
-
-// An upload's species is spelled once to be saved and again for a table, and so is this.
-fn spelled(typed: Species) -> Text { species.in_table(species.canonical(typed)) }
 
 fn put_aliases(caller: Staff<Text>, request: Request, sent: SentList) -> Response {
   aliases = sent.to_aliases()

@@ -38,7 +38,7 @@ data SentUpload is Json {
 
 fn SentUpload.to_upload(self) -> Upload {
   trees =
-    @trees.map(tree => Tree { species: species.canonical(tree.species), diameter: tree.diameter })
+    @trees.map(tree => Tree { species: species.as_saved(tree.species), diameter: tree.diameter })
 
   Upload {
     stand: names.canonical(@stand),
@@ -90,8 +90,7 @@ fn response_for(outcome: intake.Outcome, id: UploadId) -> Response {
 
 fn refusal_error(reason: Refusal) -> error.Error {
   match reason {
-    :blank_species(tree) =>
-      error.with_field(error.bad_request("must be 1 to 60 characters"), "trees[{tree}].species")
+    :blank_species(tree) => species.blank_error("trees[{tree}].species")
     :sequence_reused => error.conflict(
       "this device has used that sequence number for a different tally",
       code: "sequence_reused",

@@ -1,7 +1,7 @@
 // Uploads, resends and withdrawals, while nothing fails.
 import server/scenarios { day, move_clock, power_loss, start, stored_rows }
 import /src/main { with_server }
-import ./helpers/replies { outcome_in, table_lines }
+import ./helpers/replies { bad_length, outcome_in, problem_in, table_lines }
 import ./helpers/requests { add_tablet, log_in, tree, upload_body }
 import ./helpers/samples { cruise_n }
 
@@ -97,6 +97,16 @@ test "an upload that's out of range is refused whole" {
     ]
     for body in bad_bodies { expect tablet.post("/uploads", body).status() == 400 }
     expect tablet.post("/uploads", upload_body(1, plot: 1)).status() == 201
+  })
+}
+
+test "an overlong species and each kind of blank are refused in the same words" {
+  with_server(() => {
+    tablet = add_tablet(log_in(), "t1")
+    for species in ["x".repeat(61), "", " ", "\u{200b}"] {
+      refused = tablet.post("/uploads", upload_body(1, plot: 1, [tree(species)]))
+      expect problem_in(refused) == ("trees[0].species", bad_length)
+    }
   })
 }
 
