@@ -60,15 +60,8 @@ fn SentSale.to_sale(self) -> Sale {
   Sale { stands: error.check_field("stands", in_order, "can't have a stand twice") }
 }
 
-// If `sale` were a Name, a bad one would get 404 and not 400.
 fn put_sale(caller: Staff<Text>, request: Request, sale: Str, sent: SentSale) -> Response {
-  name = names.canonical(
-    error.check_field(
-      "sale",
-      Name.of(sale),
-      "must be 1 to 64 letters, digits, hyphens or underscores",
-    )
-  )
+  name = names.canonical(names.checked("sale", sale))
   new_sale = sent.to_sale()
   database.write(request, caller, (state, _) => {
     refuse_if_closed(state, name)

@@ -76,6 +76,15 @@ test "a refused sale names the field that's at fault, and its own name comes fir
   })
 }
 
+test "a bad name is refused in the same words in a sale's path as in its body" {
+  with_server(() => {
+    office = log_in()
+    (_, in_path) = problem_in(office.put("/sales/a.b", ridge_body))
+    expect problem_in(office.put("/sales/x", sale_body([("a.b", "1")])))
+      == ("stands[0].stand", in_path)
+  })
+}
+
 test "the office pages through sales by name" {
   with_server(() => {
     office = log_in()
