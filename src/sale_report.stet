@@ -4,8 +4,9 @@ import error
 import format { Flat }
 import json { Json }
 import ./estimate { Figure }
-import ./report { counts_in }
+import ./report
 import ./sale_table { Row }
+import ./stand_plots { counts_in }
 import ./stand_table
 import ./state { Aliases, CruisedStand, Sale, SaleStand, SaleStands, State, UploadId }
 import ./weighted { Acres, Area }
@@ -37,7 +38,7 @@ pub fn cruised(state: State, stands: SaleStands) -> List<CruisedStand> {
   stands.map(each => CruisedStand {
     stand: each.stand,
     acres: each.acres,
-    uploads: report.uploads_of(state, each.stand),
+    uploads: stand_plots.uploads_of(state, each.stand),
   })
 }
 
@@ -90,7 +91,7 @@ pub fn is_out_of_date(state: State, sale: Sale) -> Bool {
   // Counting first keeps this quick, however much the stands have grown.
   closing.stands.any(each => {
     plots_in(state, each.stand) != each.uploads.size
-      or report.uploads_of(state, each.stand) != each.uploads
+      or stand_plots.uploads_of(state, each.stand) != each.uploads
   })
 }
 
@@ -143,12 +144,12 @@ fn tallied_in(state: State, stands: [CruisedStand], aliases: Aliases) -> List<sa
   claim result.size == stands.size
   claim every at, each in stands {
     result[at].acres == each.acres
-      and result[at].plots == report.tallies_of(state, each.uploads, aliases)
+      and result[at].plots == stand_plots.tallies_of(state, each.uploads, aliases)
   }
 
   stands.map(each => sale_table.Stand {
     acres: each.acres,
-    plots: report.tallies_of(state, each.uploads, aliases),
+    plots: stand_plots.tallies_of(state, each.uploads, aliases),
   })
 }
 
