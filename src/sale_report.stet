@@ -1,99 +1,15 @@
 // A sale's table as the office gets it, from the saved uploads to the JSON and the sheet.
 import csv
-import error
 import format { Flat }
 import json { Json }
 import ./estimate { Figure }
 import ./report
+import ./sale_plots
 import ./sale_table { Row }
-import ./stand_plots { counts_in }
+import ./stand_plots
 import ./stand_table
-import ./state { Aliases, CruisedStand, Sale, SaleStand, SaleStands, State, UploadId }
+import ./state { Aliases, CruisedStand, Sale, State, UploadId }
 import ./weighted { Acres, Area }
-
-const max_plots = 10_000
-const max_trees = 100_000
-
-// Returns each stand with the uploads that count in it now, or fails if they can't make a table.
-pub fn cruised(state: State, stands: SaleStands) -> List<CruisedStand> {
-  claim if succeeds { is_cruise_of(result, state, stands) }
-
-  // No plot is counted in two stands.
-  claim if succeeds {
-    every at in 0..result.size {
-      every earlier in 0..at {
-        every id: UploadId {
-          not (result[at].uploads.has(id) and result[earlier].uploads.has(id))
-        }
-      }
-    }
-  }
-
-  check_sizes(stands.map(each => StandSize {
-    stand: each.stand,
-    plots: plots_in(state, each.stand),
-    trees: state.uploads.sum_by(it => it.stand_trees, each.stand),
-  }))
-
-  stands.map(each => CruisedStand {
-    stand: each.stand,
-    acres: each.acres,
-    uploads: stand_plots.uploads_of(state, each.stand),
-  })
-}
-
-// Each stand keeps its acres, and has its uploads that aren't withdrawn, each once, and no others.
-pub spec fn is_cruise_of(found: [CruisedStand], state: State, stands: [SaleStand]) -> Bool {
-  found.size == stands.size and every at, each in stands {
-    found[at].stand == each.stand
-      and found[at].acres == each.acres
-      and found[at].uploads.all_distinct(id => id)
-      and is_current(found[at], state)
-  }
-}
-
-spec fn is_current(cruise: CruisedStand, state: State) -> Bool {
-  every id: UploadId { cruise.uploads.has(id) == counts_in(state, id, cruise.stand) }
-}
-
-data StandSize { stand: Text, plots: Int, trees: Int }
-
-fn check_sizes(sizes: [StandSize]) {
-  claim succeeds
-    == (sizes.all(each => each.plots != 0)
-      and sizes.sum(each => each.plots) <= 10_000
-      and sizes.sum(each => each.trees) <= 100_000)
-
-  if sizes.first_where(each => each.plots == 0) is some(bare) {
-    // A stand's name is plain, so it's safe in a message and in the log.
-    message = error.any_text("stand {bare.stand} has no plots")
-    fail error.conflict(message, code: "stand_not_cruised")
-  }
-
-  if sizes.sum(each => each.plots) > max_plots or sizes.sum(each => each.trees) > max_trees {
-    fail error.conflict("that sale has too many plots or trees", code: "sale_too_large")
-  }
-}
-
-fn plots_in(state: State, stand: Text) -> Int {
-  state.uploads.count_by(it => it.stand_trees, stand)
-}
-
-pub fn is_out_of_date(state: State, sale: Sale) -> Bool {
-  // An open sale never is, and a closed one is whenever its stands' uploads have changed.
-  claim if sale.closing is none { not result }
-  claim if sale.closing is some(closing) and not result {
-    every each in closing.stands { is_current(each, state) }
-  }
-
-  closing = sale.closing else return false
-
-  // Counting first keeps this quick, however much the stands have grown.
-  closing.stands.any(each => {
-    plots_in(state, each.stand) != each.uploads.size
-      or stand_plots.uploads_of(state, each.stand) != each.uploads
-  })
-}
 
 pub data TableRow {
   per_acre: Flat<report.TableRow>,
@@ -135,7 +51,7 @@ fn table_row(row: Row) -> TableRow {
 }
 
 pub fn table_of(state: State, name: Str, sale: Sale) -> Table {
-  stands = sale.closing?.stands else cruised(state, sale.stands)
+  stands = sale.closing?.stands else sale_plots.stands_with_uploads(state, sale.stands)
   aliases = sale.closing?.aliases else state.aliases()
   table_from(name, stands, tallied_in(state, stands, aliases))
 }

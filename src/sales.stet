@@ -6,6 +6,7 @@ import server/sheets
 import server/verbs { Verbs }
 import ./names { Name }
 import ./paging { Page, PageQuery }
+import ./sale_plots
 import ./sale_report
 import ./stands
 import ./state { Closing, database, max_stands_per_sale, Sale, SaleStand, SaleStands, State }
@@ -34,7 +35,7 @@ fn view_of(state: State, name: Str, sale: Sale) -> SaleView {
     sale: name,
     stands: sale.stands,
     closed_at: sale.closing?.closed_at,
-    out_of_date: sale_report.is_out_of_date(state, sale),
+    out_of_date: sale_plots.is_out_of_date(state, sale),
   }
 }
 
@@ -101,7 +102,7 @@ fn close(edit state: State, name: Str, now: Moment) {
       and closed.closing is some(closing)
       and closing.closed_at == now
       and closing.aliases == (old state).aliases()
-      and sale_report.is_cruise_of(closing.stands, old state, sale.stands)
+      and sale_plots.is_cruise_of(closing.stands, old state, sale.stands)
   }
 
   claim identical(state.uploads, (old state).uploads)
@@ -110,7 +111,7 @@ fn close(edit state: State, name: Str, now: Moment) {
   if sale.closing is not none { return }
   closing = Closing {
     closed_at: now,
-    stands: sale_report.cruised(state, sale.stands),
+    stands: sale_plots.stands_with_uploads(state, sale.stands),
     aliases: state.aliases(),
   }
 
