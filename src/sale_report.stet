@@ -1,4 +1,4 @@
-// A sale's table as the office gets it, from the saved uploads to the JSON and the sheet.
+// A sale's table as the office gets it, in JSON and as a sheet.
 import csv
 import format { Flat }
 import json { Json }
@@ -7,7 +7,6 @@ import ./report
 import ./sale_plots
 import ./sale_table { Row }
 import ./stand_plots
-import ./stand_table
 import ./state { Aliases, CruisedStand, Sale, State, UploadId }
 import ./weighted { Acres, Area }
 
@@ -34,15 +33,10 @@ pub data Table {
 pub Table is Json
 
 fn table_row(row: Row) -> TableRow {
-  per_acre = stand_table.Row {
-    group: row.group,
-    count: row.count,
-    trees_per_acre: row.trees.per_acre,
-    basal_area_per_acre: row.basal_area.per_acre,
-  }
-
   TableRow {
-    per_acre: Flat(report.table_row(per_acre)),
+    per_acre: Flat(
+      report.table_row(row.group, row.count, row.trees.per_acre, row.basal_area.per_acre)
+    ),
     total_trees: row.trees.total,
     total_basal_area: row.basal_area.total,
     trees_error_percent: row.trees.error_percent,
@@ -100,14 +94,22 @@ spec fn keeps_uploads(then: State, later: State) -> Bool {
 
 pub fn json_of(found: Table) -> Text { json.encode(found) }
 
-const headings: List<Text> = report.headings.map(heading => heading.replace("in stand", "in sale"))
-  + [
-    "Sale acres",
-    "Total trees",
-    "Total basal area (sq ft)",
-    "Trees error (% at 95%)",
-    "Basal area error (% at 95%)",
-  ]
+// Closed sales' sheets have these, so they can't be reworded as a stand's can (NOTES.md, 11).
+const headings: List<Text> = [
+  "Species",
+  "Diameter class (in)",
+  "Plots in sale",
+  "Trees counted",
+  "Trees per acre",
+  "Trees per acre SE",
+  "Basal area (sq ft per acre)",
+  "Basal area SE",
+  "Sale acres",
+  "Total trees",
+  "Total basal area (sq ft)",
+  "Trees error (% at 95%)",
+  "Basal area error (% at 95%)",
+]
 
 pub fn sheet_of(found: Table) -> csv.Writer {
   // Under its headings, it has a line for each row, in order.

@@ -91,12 +91,9 @@ fn DrawnStand.stand(self) -> Stand {
 
 test "a sale of one stand has that stand's rows" (drawn: DrawnStand) {
   stand = drawn.stand()
-  expect stand_table.rows(stand.plots) == rows([stand]).map(found => stand_table.Row {
-    group: found.group,
-    count: found.count,
-    trees_per_acre: found.trees.per_acre,
-    basal_area_per_acre: found.basal_area.per_acre,
-  })
+  own = stand_table.rows(stand.plots)
+  expect own.map(row => (row.group, row.count, row.trees_per_acre, row.basal_area_per_acre))
+    == rows([stand]).map(row => (row.group, row.count, row.trees.per_acre, row.basal_area.per_acre))
 }
 
 test "a stand weighs no more for having more plots" (first: DrawnStand, second: DrawnStand) {

@@ -5,7 +5,7 @@ import server/sheets
 import server/verbs { Verbs }
 import ./names { Name }
 import ./paging { Page, PageQuery }
-import ./report
+import ./stand_report
 import ./state { database, PlotNumber, Sequence, State }
 import ./tally { Factor, Tree }
 
@@ -69,12 +69,15 @@ fn list_plots(_: Staff<Text>, request: Request, stand: Name, query: PageQuery) -
 
 // The JSON is written inside the read, where a long table doesn't hold up other requests.
 fn show_table(_: Staff<Text>, request: Request, stand: Name) -> Response {
-  database.read(request, state => http.json(200, report.json_of(report.table_of(state, stand))))
+  database.read(
+    request,
+    state => http.json(200, stand_report.json_of(stand_report.table_of(state, stand))),
+  )
 }
 
 fn download_table(_: Staff<Text>, request: Request, stand: Name) -> Response {
   database.read(request, state => {
-    found = report.table_of(state, stand)
-    sheets.download("{found.stand}-stand-table.csv", report.sheet_of(found))
+    found = stand_report.table_of(state, stand)
+    sheets.download("{found.stand}-stand-table.csv", stand_report.sheet_of(found))
   })
 }

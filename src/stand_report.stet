@@ -1,0 +1,85 @@
+// A stand's table as the office gets it, in JSON and as a sheet.
+import csv
+import error
+import json { Json }
+import ./estimate { Estimate }
+import ./names { Name }
+import ./report { TableRow }
+import ./stand_plots { counts_in, tallies_of, uploads_of }
+import ./stand_table { Row }
+import ./state { State, UploadId }
+import ./tally { Group }
+
+pub data Table { stand: Text, plots: Int, rows: List<TableRow> }
+pub Table is Json
+
+pub fn table_of(state: State, stand: Name) -> Table {
+  spec canonical = stand.lower_ascii()
+  claim succeeds == any id: UploadId { counts_in(state, id, canonical) }
+  claim if succeeds {
+    tallies = tallies_of(state, uploads_of(state, canonical), state.aliases())
+    result.stand == canonical
+      and result.plots == tallies.size
+      and result.rows.map(row => as_read(row)) == stand_table.rows(tallies)
+  }
+
+  name = names.canonical(stand)
+  plots = tallies_of(state, uploads_of(state, name), state.aliases())
+  if plots.is_empty() { fail error.not_found("that stand has no plots") }
+  Table { stand: name, plots: plots.size, rows: stand_table.rows(plots).map(table_row) }
+}
+
+fn table_row(row: Row) -> TableRow {
+  report.table_row(row.group, row.count, row.trees_per_acre, row.basal_area_per_acre)
+}
+
+// A row as a reader of the table takes it.
+spec fn as_read(row: TableRow) -> Row {
+  Row {
+    group: Group { species: row.species, class: row.diameter_class },
+    count: row.trees_counted,
+    trees_per_acre: Estimate { mean: row.trees_per_acre, standard_error: row.trees_per_acre_se },
+    basal_area_per_acre: Estimate {
+      mean: row.basal_area_per_acre,
+      standard_error: row.basal_area_per_acre_se,
+    },
+  }
+}
+
+pub fn json_of(found: Table) -> Text {
+  // A reader gets every figure, and finds the same ones missing.
+  claim json.try_decode<Table>(result) == found
+
+  json.encode(found)
+}
+
+const headings: List<Text> = [
+  "Species",
+  "Diameter class (in)",
+  "Plots in stand",
+  "Trees counted",
+  "Trees per acre",
+  "Trees per acre SE",
+  "Basal area (sq ft per acre)",
+  "Basal area SE",
+]
+
+// A sheet for people keeps a spreadsheet from running a species' name as a formula.
+pub fn sheet_of(found: Table) -> csv.Writer {
+  // Under its headings, it has a line for each row, in order.
+  claim csv.Writer.write_row.calls.size == found.rows.size + 1
+  claim before csv.Writer.write_row(_, cells) {
+    line = csv.Writer.write_row.calls.size
+    if line == 0 {
+      cells == headings
+    } else {
+      line <= found.rows.size and report.is_line_for(cells, found.rows[line - 1], found.plots)
+    }
+  }
+
+  var sheet = csv.Writer.for_people(',', [:words])
+  sheet.write_row(headings)
+  for row in found.rows { sheet.write_row(report.cells_of(row, found.plots)) }
+
+  sheet
+}
