@@ -1,11 +1,11 @@
 // A sale's table as the office gets it, in JSON and as a sheet.
-import csv
 import format { Flat }
 import json { Json }
 import ./estimate { Figure }
 import ./report
 import ./sale_plots
 import ./sale_table { Row }
+import ./sheet { AsSheet }
 import ./stand_plots
 import ./state { Aliases, CruisedStand, Sale, State, UploadId }
 import ./weighted { Acres, Area }
@@ -94,60 +94,49 @@ spec fn keeps_uploads(then: State, later: State) -> Bool {
 
 pub fn json_of(found: Table) -> Text { json.encode(found) }
 
-// Closed sales' sheets have these, so they can't be reworded as a stand's can (NOTES.md, 11).
-const headings: List<Text> = [
-  "Species",
-  "Diameter class (in)",
-  "Plots in sale",
-  "Trees counted",
-  "Trees per acre",
-  "Trees per acre SE",
-  "Basal area (sq ft per acre)",
-  "Basal area SE",
-  "Sale acres",
-  "Total trees",
-  "Total basal area (sq ft)",
-  "Trees error (% at 95%)",
-  "Basal area error (% at 95%)",
-]
+pub Table is AsSheet {
+  Row = TableRow
 
-pub fn sheet_of(found: Table) -> csv.Writer {
-  // Under its headings, it has a line for each row, in order.
-  claim csv.Writer.write_row.calls.size == found.rows.size + 1
-  claim before csv.Writer.write_row(_, cells) {
-    line = csv.Writer.write_row.calls.size
-    if line == 0 {
-      cells == headings
-    } else {
-      line <= found.rows.size and is_line_for(cells, found.rows[line - 1], found.plots, found.acres)
-    }
+  // Closed sales' sheets have these, so they can't be reworded as a stand's can (NOTES.md, 11).
+  headings = [
+    "Species",
+    "Diameter class (in)",
+    "Plots in sale",
+    "Trees counted",
+    "Trees per acre",
+    "Trees per acre SE",
+    "Basal area (sq ft per acre)",
+    "Basal area SE",
+    "Sale acres",
+    "Total trees",
+    "Total basal area (sq ft)",
+    "Trees error (% at 95%)",
+    "Basal area error (% at 95%)",
+  ]
+
+  fn sheet_rows(self) -> [TableRow] {
+    claim result == @rows
+
+    @rows
   }
 
-  var sheet = csv.Writer.for_people(',', [:words])
-  sheet.write_row(headings)
-  for row in found.rows { sheet.write_row(cells_of(row, found.plots, found.acres)) }
+  fn cells_of(self, row: TableRow) -> List<Text> {
+    report.cells_of(row.per_acre.value, @plots) + [
+      "{@acres}",
+      "{row.total_trees}",
+      "{row.total_basal_area}",
+      report.blank_if_none(row.trees_error_percent),
+      report.blank_if_none(row.basal_area_error_percent),
+    ]
+  }
 
-  sheet
-}
-
-fn cells_of(row: TableRow, plots: Int, acres: Area) -> List<Text> {
-  claim is_line_for(result, row, plots, acres)
-
-  report.cells_of(row.per_acre.value, plots) + [
-    "{acres}",
-    "{row.total_trees}",
-    "{row.total_basal_area}",
-    report.blank_if_none(row.trees_error_percent),
-    report.blank_if_none(row.basal_area_error_percent),
-  ]
-}
-
-spec fn is_line_for(cells: [Text], row: TableRow, plots: Int, acres: Area) -> Bool {
-  cells.size == 13
-    and report.is_line_for(cells[..8], row.per_acre.value, plots)
-    and Area.read(cells[8]) == acres
-    and cells[9].to_int() == row.total_trees
-    and report.shows(cells[10], row.total_basal_area)
-    and report.shows(cells[11], row.trees_error_percent)
-    and report.shows(cells[12], row.basal_area_error_percent)
+  spec fn is_line_for(self, cells: [Text], row: TableRow) -> Bool {
+    cells.size == 13
+      and report.is_line_for(cells[..8], row.per_acre.value, @plots)
+      and Area.read(cells[8]) == @acres
+      and cells[9].to_int() == row.total_trees
+      and report.shows(cells[10], row.total_basal_area)
+      and report.shows(cells[11], row.trees_error_percent)
+      and report.shows(cells[12], row.basal_area_error_percent)
+  }
 }

@@ -8,6 +8,7 @@ import ./names { Name }
 import ./paging { Page, PageQuery }
 import ./sale_plots
 import ./sale_report
+import ./sheet { sheet_of }
 import ./stands
 import ./state { Closing, database, max_stands_per_sale, Sale, SaleStand, SaleStands, State }
 import ./weighted { Acres }
@@ -143,6 +144,6 @@ fn download_table(_: Staff<Text>, request: Request, sale: Name) -> Response {
   name = names.canonical(sale)
   database.read(request, state => {
     found = sale_report.table_of(state, name, sale_named(state, name))
-    sheets.download("{name}-sale-table.csv", sale_report.sheet_of(found))
+    sheets.download("{name}-sale-table.csv", sheet_of(found))
   })
 }

@@ -1,10 +1,10 @@
 // A stand's table as the office gets it, in JSON and as a sheet.
-import csv
 import error
 import json { Json }
 import ./estimate { Estimate }
 import ./names { Name }
 import ./report { TableRow }
+import ./sheet { AsSheet }
 import ./stand_plots { counts_in, tallies_of, uploads_of }
 import ./stand_table { Row }
 import ./state { State, UploadId }
@@ -53,33 +53,29 @@ pub fn json_of(found: Table) -> Text {
   json.encode(found)
 }
 
-const headings: List<Text> = [
-  "Species",
-  "Diameter class (in)",
-  "Plots in stand",
-  "Trees counted",
-  "Trees per acre",
-  "Trees per acre SE",
-  "Basal area (sq ft per acre)",
-  "Basal area SE",
-]
+pub Table is AsSheet {
+  Row = TableRow
 
-// A sheet for people keeps a spreadsheet from running a species' name as a formula.
-pub fn sheet_of(found: Table) -> csv.Writer {
-  // Under its headings, it has a line for each row, in order.
-  claim csv.Writer.write_row.calls.size == found.rows.size + 1
-  claim before csv.Writer.write_row(_, cells) {
-    line = csv.Writer.write_row.calls.size
-    if line == 0 {
-      cells == headings
-    } else {
-      line <= found.rows.size and report.is_line_for(cells, found.rows[line - 1], found.plots)
-    }
+  headings = [
+    "Species",
+    "Diameter class (in)",
+    "Plots in stand",
+    "Trees counted",
+    "Trees per acre",
+    "Trees per acre SE",
+    "Basal area (sq ft per acre)",
+    "Basal area SE",
+  ]
+
+  fn sheet_rows(self) -> [TableRow] {
+    claim result == @rows
+
+    @rows
   }
 
-  var sheet = csv.Writer.for_people(',', [:words])
-  sheet.write_row(headings)
-  for row in found.rows { sheet.write_row(report.cells_of(row, found.plots)) }
+  fn cells_of(self, row: TableRow) -> List<Text> { report.cells_of(row, @plots) }
 
-  sheet
+  spec fn is_line_for(self, cells: [Text], row: TableRow) -> Bool {
+    report.is_line_for(cells, row, @plots)
+  }
 }

@@ -5,6 +5,7 @@ import server/sheets
 import server/verbs { Verbs }
 import ./names { Name }
 import ./paging { Page, PageQuery }
+import ./sheet { sheet_of }
 import ./stand_report
 import ./state { database, PlotNumber, Sequence, State }
 import ./tally { Factor, Tree }
@@ -78,6 +79,6 @@ fn show_table(_: Staff<Text>, request: Request, stand: Name) -> Response {
 fn download_table(_: Staff<Text>, request: Request, stand: Name) -> Response {
   database.read(request, state => {
     found = stand_report.table_of(state, stand)
-    sheets.download("{found.stand}-stand-table.csv", stand_report.sheet_of(found))
+    sheets.download("{found.stand}-stand-table.csv", sheet_of(found))
   })
 }
