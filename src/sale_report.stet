@@ -4,7 +4,7 @@ import json { Json }
 import ./estimate { Figure }
 import ./report
 import ./sale_plots
-import ./sale_table { Row }
+import ./sale_table { Row, Stand }
 import ./sheet { AsSheet }
 import ./stand_plots
 import ./state { Aliases, CruisedStand, Sale, State, UploadId }
@@ -47,33 +47,35 @@ fn table_row(row: Row) -> TableRow {
 pub fn table_of(state: State, name: Str, sale: Sale) -> Table {
   stands = sale.closing?.stands else sale_plots.stands_with_uploads(state, sale.stands)
   aliases = sale.closing?.aliases else state.aliases()
-  table_from(name, stands, tallied_in(state, stands, aliases))
+  table_of_stands(name, stands_with_tallies(state, stands, aliases))
 }
 
-fn tallied_in(state: State, stands: [CruisedStand], aliases: Aliases) -> List<sale_table.Stand> {
+fn stands_with_tallies(state: State, stands: [CruisedStand], aliases: Aliases) -> List<Stand> {
   claim result.size == stands.size
   claim every at, each in stands {
-    result[at].acres == each.acres
+    result[at].name == each.stand
+      and result[at].acres == each.acres
       and result[at].plots == stand_plots.tallies_of(state, each.uploads, aliases)
   }
 
-  stands.map(each => sale_table.Stand {
+  stands.map(each => Stand {
+    name: each.stand,
     acres: each.acres,
     plots: stand_plots.tallies_of(state, each.uploads, aliases),
   })
 }
 
-fn table_from(name: Str, stands: [CruisedStand], tallied: [sale_table.Stand]) -> Table {
+fn table_of_stands(name: Str, stands: [Stand]) -> Table {
   Table {
     sale: name,
-    acres: sale_table.acres_of(tallied),
-    plots: stands.sum(each => each.uploads.size),
+    acres: sale_table.acres_of(stands),
+    plots: stands.sum(each => each.plots.size),
     stands: stands.map(each => TableStand {
-      stand: each.stand,
+      stand: each.name,
       acres: each.acres,
-      plots: each.uploads.size,
+      plots: each.plots.size,
     }),
-    rows: sale_table.rows(tallied).map(table_row),
+    rows: sale_table.rows(stands).map(table_row),
   }
 }
 

@@ -5,7 +5,7 @@ import ./student
 import ./tally { Group, Share, Tally }
 import ./weighted { Acres, Area, Figures, Part, Whole }
 
-pub data Stand { acres: Acres, plots: List<Tally> } where not plots.is_empty()
+pub data Stand { name: Text, acres: Acres, plots: List<Tally> } where not plots.is_empty()
 
 pub data Row { group: Group, count: Int, trees: Figures<Int>, basal_area: Figures<Figure> }
 

@@ -5,7 +5,8 @@ const hemlock = Tree { species: "WH", diameter: 20 }
 
 // Returns a stand with a plot for each count, which has that many of the tree.
 fn stand_of(acres: Acres, factor: Factor, counts: [Int], tree: Tree = fir) -> Stand {
-  Stand { acres, plots: counts.map(count => Tally { factor, trees: List.filled(count, tree) }) }
+  plots = counts.map(count => Tally { factor, trees: List.filled(count, tree) })
+  Stand { name: "even", acres, plots }
 }
 
 // A row's figures, in the order of a sheet's columns.
@@ -22,7 +23,7 @@ fn total_of(stands: [Stand]) -> Text { rows(stands).last()?.figures() else panic
 
 fn ridge() -> List<Stand> {
   mixed = [Tally { factor: 40, trees: [fir, hemlock] }, Tally { factor: 40, trees: [hemlock; 3] }]
-  [stand_of(30, 20, [2, 1, 0]), Stand { acres: 10, plots: mixed }]
+  [stand_of(30, 20, [2, 1, 0]), Stand { name: "mixed", acres: 10, plots: mixed }]
 }
 
 test "stands weigh as much as their acres, and count as zero where they lack a row's trees" {
@@ -86,7 +87,7 @@ fn DrawnStand.stand(self) -> Stand {
     }),
   })
 
-  Stand { acres: @acres, plots }
+  Stand { name: "drawn", acres: @acres, plots }
 }
 
 test "a sale of one stand has that stand's rows" (drawn: DrawnStand) {
