@@ -1,6 +1,7 @@
 // Decides what becomes of an upload.
 import ./species
 import ./state { SavedUpload, State, Upload, UploadId }
+import ./table_limits
 
 pub type Outcome = saved | resent | refused(Refusal)
 
@@ -9,11 +10,10 @@ pub type Refusal = blank_species(Int) | sequence_reused | plot_taken | stand_ful
 
 pub type Quota = Int where 0 <= it <= 1 << 50  // The store counts no higher.
 
-// A stand's quotas keep its table small enough to work out in one request, and a device's keep one
-// faulty tablet from filling the server. A real stand has some hundreds of plots at most.
+// A stand's quotas are a table's limits. A device's keep one faulty tablet from filling the server.
 pub data Quotas {
-  plots_per_stand: Quota = 10_000,
-  trees_per_stand: Quota = 100_000,
+  plots_per_stand: Quota = table_limits.max_plots,
+  trees_per_stand: Quota = table_limits.max_trees,
   uploads_per_device: Quota = 100_000,
   trees_per_device: Quota = 1_000_000,
 }

@@ -9,8 +9,8 @@ import ./paging { Page, PageQuery }
 import ./sale_plots
 import ./sale_report
 import ./sheet { sheet_of }
-import ./stands
 import ./state { Closing, database, max_stands_per_sale, Sale, SaleStand, SaleStands, State }
+import ./table_limits
 import ./weighted { Acres }
 
 pub fn add_routes(edit router: http.Router<Text>) {
@@ -19,9 +19,8 @@ pub fn add_routes(edit router: http.Router<Text>) {
   router.write("POST /sales/:sale/close", close_sale)
   router.read("GET /sales/:sale", show_sale)
 
-  // A sale may be as large as a stand, so its table gets the same limits. So does the list, which
-  // looks at each plot of each closed sale.
-  router.with(stands.table_limits, group => {
+  // The list needs as much as a table does, since it looks at each plot of each closed sale.
+  router.with(table_limits.route_options, group => {
     group.read("GET /sales", list_sales)
     group.read("GET /sales/:sale/table", show_table)
     group.read("GET /sales/:sale/table.csv", download_table)

@@ -8,15 +8,13 @@ import ./paging { Page, PageQuery }
 import ./sheet { sheet_of }
 import ./stand_report
 import ./state { database, PlotNumber, Sequence, State }
+import ./table_limits
 import ./tally { Factor, Tree }
-
-// A stand that's at its quotas can have a table of 200,000 rows.
-pub const table_limits = http.Options { cpu: 20s, memory: 1 << 30 }
 
 pub fn add_routes(edit router: http.Router<Text>) {
   router.read("GET /stands", list_stands)
   router.read("GET /stands/:stand/plots", list_plots)
-  router.with(table_limits, group => {
+  router.with(table_limits.route_options, group => {
     group.read("GET /stands/:stand/table", show_table)
     group.read("GET /stands/:stand/table.csv", download_table)
   })

@@ -1,8 +1,14 @@
-// How large a sale's table may be.
+// How large a table may be, whether it's a stand's or a sale's, and what a request for one may use.
 import error
+import server/http
 
-const max_plots = 10_000
-const max_trees = 100_000
+// These keep a table small enough to work out in one request. A real stand has some hundreds of
+// plots at most. A stand is held to them as it's uploaded, and a sale when its table is asked for.
+pub const max_plots = 10_000
+pub const max_trees = 100_000
+
+// A table with that many trees can have 200,000 rows.
+pub const route_options = http.Options { cpu: 20s, memory: 1 << 30 }
 
 pub data StandSize { stand: Text, plots: Int, trees: Int }
 
