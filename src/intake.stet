@@ -98,8 +98,8 @@ spec fn is_plot_taken(state: State, upload: Upload) -> Bool {
 }
 
 spec fn is_stand_full(state: State, upload: Upload, quotas: Quotas) -> Bool {
-  plots = state.uploads.rows_with(it => it.stand_trees, upload.stand).size()
-  trees = state.uploads.sum_by(it => it.stand_trees, upload.stand)
+  plots = state.uploads.rows_with(it => it.stand, upload.stand).size()
+  trees = state.uploads.sum_by(it => it.stand, upload.stand)
   plots + 1 > quotas.plots_per_stand or trees + upload.tally.trees.size > quotas.trees_per_stand
 }
 
@@ -121,12 +121,11 @@ fn stand_has_room(state: State, upload: Upload, quotas: Quotas) -> Bool {
 
   // The plots that fill a stand are just those that count in it.
   claim every id: UploadId {
-    state.uploads.rows_with(it => it.stand_trees, upload.stand).has(id)
+    state.uploads.rows_with(it => it.stand, upload.stand).has(id)
       == (state.uploads.row(id) is some(saved) and saved.counts_in(upload.stand))
   }
 
-  plots = state.uploads.count_by(it => it.stand_trees, upload.stand)
-  trees = state.uploads.sum_by(it => it.stand_trees, upload.stand)
+  (plots, trees) = (state.plot_count(upload.stand), state.tree_count(upload.stand))
   plots < quotas.plots_per_stand and trees + upload.tally.trees.size <= quotas.trees_per_stand
 }
 

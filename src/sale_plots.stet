@@ -21,8 +21,8 @@ pub fn stands_with_uploads(state: State, stands: SaleStands) -> List<CruisedStan
 
   table_limits.check_sale(stands.map(each => StandSize {
     stand: each.stand,
-    plots: plots_in(state, each.stand),
-    trees: state.uploads.sum_by(it => it.stand_trees, each.stand),
+    plots: state.plot_count(each.stand),
+    trees: state.tree_count(each.stand),
   }))
 
   stands.map(each => CruisedStand {
@@ -46,10 +46,6 @@ spec fn is_current(cruise: CruisedStand, state: State) -> Bool {
   every id: UploadId { cruise.uploads.has(id) == counts_in(state, id, cruise.stand) }
 }
 
-fn plots_in(state: State, stand: Text) -> Int {
-  state.uploads.count_by(it => it.stand_trees, stand)
-}
-
 pub fn is_out_of_date(state: State, sale: Sale) -> Bool {
   // An open sale never is, and a closed one is whenever its stands' uploads have changed.
   claim if sale.closing is none { not result }
@@ -61,7 +57,7 @@ pub fn is_out_of_date(state: State, sale: Sale) -> Bool {
 
   // Counting first keeps this quick, however much the stands have grown.
   closing.stands.any(each => {
-    plots_in(state, each.stand) != each.uploads.size
+    state.plot_count(each.stand) != each.uploads.size
       or stand_plots.uploads_of(state, each.stand) != each.uploads
   })
 }

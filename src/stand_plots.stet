@@ -15,7 +15,7 @@ pub fn uploads_of(state: State, stand: Str) -> List<UploadId> {
     plot_number(state, result[at - 1]) <= plot_number(state, result[at])
   }
 
-  var ids = state.uploads.all_with_key(it => it.stand_trees, stand).keys()
+  var ids = state.uploads.all_with_key(it => it.stand, stand).keys()
   ids.sort_by_int(id => plot_of(state, id))
   ids
 }

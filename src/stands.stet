@@ -28,8 +28,7 @@ fn list_stands(_: Staff<Text>, request: Request, query: PageQuery) -> Page<Stand
     var items = List<StandView>(), last = copy query.from
     while stand_after(state, last) is some(stand) {
       if items.size == query.limit { return Page { items, next: last } }
-      plots = state.uploads.all_by(it => it.plot).under(stand).count()
-      items.push(StandView { stand, plots })
+      items.push(StandView { stand, plots: state.plot_count(stand) })
       last = stand
     }
 

@@ -28,9 +28,10 @@ pub spec fn SavedUpload.counts_in(self, stand: Str) -> Bool {
 pub type UploadId = (Text, Sequence)
 
 pub data UploadIndexes {
+  // These two have just the uploads that count. `stand` also adds up their trees.
   plot: store.Index<(Text, PlotNumber)>,
-  // Finds the plots that count in a stand, and adds up their trees.
-  stand_trees: store.Index<Text>,
+  stand: store.Index<Text>,
+  // This adds up a device's trees, including those that were withdrawn.
   device_trees: store.Index<Text>,
 }
 
@@ -39,7 +40,7 @@ pub UploadIndexes is store.Indexes<UploadId, SavedUpload> {
     trees = saved.upload.tally.trees.size
     @device_trees.add_amount(id.0, trees)
     if saved.is_withdrawn { return }
-    @stand_trees.add_amount(saved.upload.stand, trees)
+    @stand.add_amount(saved.upload.stand, trees)
     @plot.add_unique((saved.upload.stand, saved.upload.plot))  // No plot is counted twice.
   }
 }
@@ -90,6 +91,10 @@ const for_all_stands: Text = "all"
 pub fn State.aliases(self) -> Aliases { @alias_lists.get(for_all_stands) else [] }
 
 pub fn State.set_aliases(edit self, aliases: Aliases) { @alias_lists.put(for_all_stands, aliases) }
+
+// A stand's size, which leaves out the uploads that were withdrawn.
+pub fn State.plot_count(self, stand: Text) -> Int { @uploads.count_by(it => it.stand, stand) }
+pub fn State.tree_count(self, stand: Text) -> Size { @uploads.sum_by(it => it.stand, stand) }
 
 pub fn State.highest_sequence(self, device: Text) -> Sequence? {
   // It depends on that device's uploads alone.
