@@ -1,6 +1,7 @@
-// A plain model of the whole service, for main.tests to compare with the server. It's written from
-// SPEC.md and NOTES.md, and uses nothing of the code's.
+// A plain model of uploads, withdrawals and aliases, for the drawn runs to compare with the server.
+// It's written from SPEC.md and NOTES.md, and uses nothing of the code's.
 import json { Json }
+import ./table_model { PlainPlot, PlainTree, ShownRow }
 
 // There are few of each, so that drawn uploads often meet. One name begins with the other, and the
 // numbers would be out of order as text.
@@ -53,8 +54,10 @@ pub data Alias { code: Species, species: Species }
 pub type Aliases = List<Alias> where it.size <= 2
 pub data Model { uploads: List<Kept> = [], aliases: Aliases = [] }
 
-// Returns the reply's status, and its error if it has one.
-pub fn Model.upload(edit self, sent: Sent) -> (Int, Text?) {
+// A reply's status, and its error if it has one.
+pub type Outcome = (Int, Text?)
+
+pub fn Model.upload(edit self, sent: Sent) -> Outcome {
   for kept in @uploads {
     if kept.sent.device != sent.device or kept.sent.sequence != sent.sequence { continue }
     return if kept.sent == sent { (200, none) } else { (409, "sequence_reused") }
@@ -101,65 +104,22 @@ pub fn Model.without_codes(self, sent: Sent) -> Sent {
   Sent { ..sent, trees }
 }
 
+// A stand's plots as a table counts them.
+pub fn Model.table_plots(self, stand: Stand) -> List<PlainPlot> {
+  @plots(stand).map(sent => PlainPlot {
+    factor: sent.gauge.factor,
+    trees: @without_codes(sent).trees.map(((species, trunk)) => {
+      PlainTree { species: species.code, inches: trunk.inches, class: trunk.class }
+    }),
+  })
+}
+
 pub fn Model.highest_sequence(self, device: Device) -> Int? {
   @uploads.filter(kept => kept.sent.device == device).map(kept => kept.sent.sequence.value).max()
 }
 
-pub data ShownRow {
-  species: Text?,
-  diameter_class: Int?,
-  trees_counted: Int,
-  trees_per_acre: F64,
-  trees_per_acre_se: F64?,
-  basal_area_per_acre: F64,
-  basal_area_per_acre_se: F64?,
-}
-
 pub data ShownTable { stand: Text, plots: Int, rows: List<ShownRow> }
 pub ShownTable is Json
-
-// Expects the rows of a stand with these plots, in order.
-pub fn expect_rows(rows: [ShownRow], plots: [Sent]) {
-  var at = 0
-  for code in Species.all.map<Text?>(species => species.code) + [none] {
-    for class in [some(0), some(12), some(102), none] {
-      by_plot = plots.map(plot => plot.trees.filter(((species, trunk)) => {
-        (code is none or code == species.code) and (class is none or class == trunk.class)
-      }))
-
-      count = by_plot.sum(trees => trees.size)
-      if count == 0 and (code is not none or class is not none) { continue }
-
-      var trees_per_acre = List<F64>(), basal_areas = List<F64>()
-      for i, trees in by_plot {
-        factor = plots[i].gauge.factor
-        trees_per_acre.push(trees.sum(((_, trunk)) => factor / square_feet(trunk)))
-        basal_areas.push(factor * F64(trees.size))
-      }
-
-      row = rows[at]
-      expect row.species == code and row.diameter_class == class and row.trees_counted == count
-      expect_figures(row.trees_per_acre, row.trees_per_acre_se, trees_per_acre)
-      expect_figures(row.basal_area_per_acre, row.basal_area_per_acre_se, basal_areas)
-      at += 1
-    }
-  }
-
-  expect rows.size == at
-}
-
-pub fn square_feet(trunk: Trunk) -> F64 { 3.141592653589793 * (trunk.inches / 24.0).powi(2) }
-
-fn expect_figures(mean: F64, standard_error: F64?, by_plot: [F64]) {
-  n = F64(by_plot.size)
-  expect (mean - by_plot.sum() / n).abs() <= 0.000_501
-  expect (standard_error is none) == (by_plot.size == 1)
-  if standard_error is some(shown) {
-    // The sample variance is half the mean squared difference between two plots.
-    variance = by_plot.sum(a => by_plot.sum(b => (a - b) * (a - b))) / (2.0 * n * (n - 1.0))
-    expect (shown - (variance / n).sqrt()).abs() <= 0.000_501
-  }
-}
 
 // The lines that the sheet has under its headings, if it says the same as this JSON.
 pub fn ShownTable.sheet_lines(self) -> List<Text> {

@@ -1,8 +1,9 @@
-// A plain model of sales, for main.tests to compare with the server. It's written from NOTES.md,
-// and uses nothing of the code's.
+// A plain model of sales, for the drawn runs to compare with the server. It's written from
+// NOTES.md, and uses nothing of the code's.
 import format { Flat }
 import json { Json }
-import ./cruise_model { Model, Sent, ShownRow, Species, Stand, cell, square_feet }
+import ./cruise_model { Model, Outcome, Stand, cell }
+import ./table_model { PlainPlot, ShownRow, expect_near }
 
 pub table Area | acres: F64 {
   sliver       | 0.01
@@ -31,9 +32,6 @@ pub fn Stands.body(self) -> Text {
 // A closed sale keeps a copy of the whole cruise as it was, with its aliases.
 pub data Sale { stands: Stands? = none, at_closing: Model? = none }
 
-// A reply's status, and its error if it has one.
-pub type Outcome = (Int, Text?)
-
 pub fn Sale.put(edit self, stands: Stands) -> Outcome {
   if @at_closing is not none { return (409, "sale_closed") }
   status = if @stands is none { 201 } else { 200 }
@@ -61,14 +59,15 @@ pub fn Sale.table_outcome(self, now: Model) -> Outcome {
 }
 
 pub fn Sale.is_out_of_date(self, now: Model) -> Bool {
-  @at_closing is some(then) and @cruised(then) != @cruised(now)
+  then = @at_closing else return false
+  (@stands?.in_order() else []).any(((stand, _)) => then.plots(stand) != now.plots(stand))
 }
 
-data Cruised { name: Text, acres: F64, plots: List<Sent> }
+data Cruised { name: Text, acres: F64, plots: List<PlainPlot> }
 
 fn Sale.cruised(self, cruise: Model) -> List<Cruised> {
   (@stands?.in_order() else []).map(((stand, area)) => {
-    Cruised { name: stand.path, acres: area.acres, plots: cruise.plots(stand) }
+    Cruised { name: stand.path, acres: area.acres, plots: cruise.table_plots(stand) }
   })
 }
 
@@ -93,8 +92,7 @@ pub data ShownSale {
 pub ShownSale is Json
 
 pub fn Sale.expect_table(self, shown: ShownSale, now: Model) {
-  cruise = @at_closing else now
-  stands = @cruised(cruise)
+  stands = @cruised(@at_closing else now)
   expect (shown.acres - stands.sum(each => each.acres)).abs() < 1e-9
   expect shown.plots == stands.sum(each => each.plots.size)
   expect shown.stands == stands.map(each => ShownStand {
@@ -103,56 +101,25 @@ pub fn Sale.expect_table(self, shown: ShownSale, now: Model) {
     plots: each.plots.size,
   })
 
-  var at = 0
-  for code in Species.all.map<Text?>(species => species.code) + [none] {
-    for class in [some(0), some(12), some(102), none] {
-      in_row = stands.map(each => Cruised {
-        ..each,
-        plots: each.plots.map(plot => only_trees_of(cruise.without_codes(plot), code, class)),
-      })
-
-      count = in_row.sum(each => each.plots.sum(plot => plot.trees.size))
-      if count == 0 and (code is not none or class is not none) { continue }
-
-      row = shown.rows[at].per_acre.value
-      expect row.species == code and row.diameter_class == class and row.trees_counted == count
-      expect_figures(shown.rows[at], in_row)
-      at += 1
-    }
-  }
-
-  expect shown.rows.size == at
-}
-
-fn only_trees_of(plot: Sent, code: Text?, class: Int?) -> Sent {
-  trees = plot.trees.filter(((species, trunk)) => {
-    (code is none or code == species.code) and (class is none or class == trunk.class)
-  })
-
-  Sent { ..plot, trees }
+  rows = shown.rows.map(row => row.per_acre.value)
+  table_model.expect_keys_and_counts(rows, stands.flat_map(each => each.plots))
+  for row in shown.rows { expect_figures(row, stands) }
 }
 
 fn expect_figures(shown: ShownSaleRow, stands: [Cruised]) {
   row = shown.per_acre.value
-  trees = figures(stands, plot => {
-    plot.trees.sum(((_, trunk)) => plot.gauge.factor / square_feet(trunk))
-  })
-
+  in_row = stands.map(each => Cruised { ..each, plots: row.key().narrow(each.plots) })
+  trees = figures(in_row, table_model.trees_per_acre)
   expect_near(row.trees_per_acre, trees.mean)
   expect_near(row.trees_per_acre_se, trees.error)
   expect (F64(shown.total_trees) - trees.total).abs() <= 0.501
   expect_near(shown.trees_error_percent, trees.percent)
 
-  basal_area = figures(stands, plot => plot.gauge.factor * F64(plot.trees.size))
+  basal_area = figures(in_row, table_model.basal_area)
   expect_near(row.basal_area_per_acre, basal_area.mean)
   expect_near(row.basal_area_per_acre_se, basal_area.error)
   expect_near(shown.total_basal_area, basal_area.total)
   expect_near(shown.basal_area_error_percent, basal_area.percent)
-}
-
-fn expect_near(shown: F64?, exact: F64?) {
-  expect (shown is none) == (exact is none)
-  if (shown, exact) is (some(a), some(b)) { expect (a - b).abs() <= 0.000_501 }
 }
 
 data Figures { mean: F64, total: F64, error: F64? = none, percent: F64? = none }
@@ -160,20 +127,21 @@ data Figures { mean: F64, total: F64, error: F64? = none, percent: F64? = none }
 // From a printed table, for 1 to 6 degrees of freedom.
 const t_values = [12.706, 4.303, 3.182, 2.776, 2.571, 2.447]
 
-fn figures(stands: [Cruised], amount: fn(Sent) -> F64) -> Figures {
+fn figures(stands: [Cruised], amount: fn(PlainPlot) -> F64) -> Figures {
   acres = stands.sum(each => each.acres)
-  mean = stands.sum(each => each.acres / acres * each.plots.sum(amount) / F64(each.plots.size))
-  if stands.any(each => each.plots.size == 1) { return Figures { mean, total: mean * acres } }
+  mean = stands.sum(each => each.acres / acres * table_model.mean(each.plots.map(amount)))
 
-  error = stands.sum(each => (each.acres / acres * error_of(each.plots.map(amount))).powi(2)).sqrt()
+  var variance = 0.0
+  for each in stands {
+    own_error = table_model.standard_error(each.plots.map(amount))
+      else return Figures { mean, total: mean * acres }
+    variance += (each.acres / acres * own_error).powi(2)
+  }
+
+  error = variance.sqrt()
   t = t_values[stands.sum(each => each.plots.size) - stands.size - 1]
   percent = if mean == 0.0 { none } else { some(100.0 * t * error / mean) }
   Figures { mean, total: mean * acres, error, percent }
-}
-
-fn error_of(by_plot: [F64]) -> F64 {
-  n = F64(by_plot.size)
-  (by_plot.sum(a => by_plot.sum(b => (a - b) * (a - b))) / (2.0 * n * (n - 1.0)) / n).sqrt()
 }
 
 // The lines that the sheet has under its headings, if it says the same as this JSON.

@@ -1,9 +1,10 @@
 // Drawn runs of requests, in which the server has to agree with the plain models at every step.
 import json
 import server/scenarios { TestClient, power_loss, start }
-import /src/cruise_model { Device, Model, Number, Sent, ShownTable, Stand }
+import /src/cruise_model { Device, Model, Number, Outcome, Sent, ShownTable, Stand }
 import /src/main { with_server }
-import /src/sale_model { Outcome, ShownSale }
+import /src/sale_model { ShownSale }
+import /src/table_model
 import ./helpers/replies { outcome_in, sheet_lines }
 import ./helpers/requests {
   add_tablet, aliases_body, drawn_trees, log_in, put_aliases, upload_body,
@@ -175,7 +176,7 @@ fn expect_stand(office: TestClient, stand: Stand, model: Model) {
 
   shown = json.decode_strict<ShownTable>(as_json.body)
   expect shown.stand == stand.path and shown.plots == plots.size
-  cruise_model.expect_rows(shown.rows, plots.map(plot => model.without_codes(plot)))
+  table_model.expect_stand_rows(shown.rows, model.table_plots(stand))
   expect sheet_lines(as_sheet.body)[1..] == shown.sheet_lines()
 }
 

@@ -1,8 +1,8 @@
 // Reads the server's replies, in the forms that the tests compare.
 import json
 import server/scenarios { Reply, TestClient }
-import /src/cruise_model { ShownTable }
-import /src/sale_model { Outcome, ShownSale }
+import /src/cruise_model { Outcome, ShownTable }
+import /src/sale_model { ShownSale }
 
 pub fn outcome_in(reply: Reply) -> Outcome {
   (reply.status(), if reply.status() >= 400 { reply.text_at("error") } else { none })
