@@ -1,3 +1,4 @@
+import ./drawn_plots { DrawnPlot }
 import ./tally { Diameter, Factor, Tree }
 
 const fir = Tree { species: "DF", diameter: 12 }
@@ -73,21 +74,10 @@ test "the largest figures that a sale can have still fit in a row" {
     == "100000 12732.395 891.312 10000.000 700.035 127323954 100000000.000 13.721 13.721"
 }
 
-// Few species and classes, so that generated trees often share a row.
-type Species = fir | hemlock
-type SmallDiameter = Decimal(2) where 0 < it <= 16
-data DrawnPlot { factor: Factor, trees: List<(Species, SmallDiameter)> } where trees.size <= 12
 data DrawnStand { acres: Acres, plots: List<DrawnPlot> } where 1 <= plots.size <= 8
 
 fn DrawnStand.stand(self) -> Stand {
-  plots = @plots.map(plot => Tally {
-    factor: plot.factor,
-    trees: plot.trees.map(((species, inches)) => {
-      Tree { species: species.name, diameter: Diameter.units(inches.units) }
-    }),
-  })
-
-  Stand { name: "drawn", acres: @acres, plots }
+  Stand { name: "drawn", acres: @acres, plots: @plots.map(plot => plot.tally()) }
 }
 
 test "a sale of one stand has that stand's rows" (drawn: DrawnStand) {

@@ -1,3 +1,5 @@
+import ./drawn_plots { DrawnPlot }
+import ./table_model { PlainPlot, PlainTree, ShownRow }
 import ./tally { Diameter, Factor, Tree }
 
 fn tree(species: Str, diameter: Diameter) -> Tree { Tree { species, diameter } }
@@ -62,69 +64,34 @@ test "the most trees per acre that a plot can have still fit in a row" {
   expect 458_366_236_104 < found[0].trees_per_acre.mean < 458_366_236_105
 }
 
-// Few species and classes, so that generated trees often share a row.
-type Species = fir | hemlock | cedar
-type SmallDiameter = Decimal(2) where 0 < it <= 16
-data DrawnPlot { factor: Factor, trees: List<(Species, SmallDiameter)> } where trees.size <= 20
+// This finds a tree's class from the spec's words, and calls nothing in the code.
+fn plain_plot(drawn: DrawnPlot) -> PlainPlot {
+  trees = drawn.trees.map(((species, diameter)) => {
+    inches = F64(diameter)
+    var class = 0
+    while inches >= F64(class + 1) { class += 2 }
+    PlainTree { species: species.name, inches, class }
+  })
 
-// The model below is written from the spec's words, and calls nothing in the code.
-fn model_includes(group: Group, counted: Tree) -> Bool {
-  inches = F64(counted.diameter)
-  if group.species is some(species) and species != counted.species { return false }
-  if group.class is some(class) { F64(class - 1) <= inches < F64(class + 1) } else { true }
+  PlainPlot { factor: F64(drawn.factor), trees }
 }
 
-fn model_basal_area(counted: Tree) -> F64 {
-  radius = F64(counted.diameter) / 24.0
-  3.141592653589793 * radius * radius
-}
-
-fn expect_estimate(found: Estimate, per_plot: [F64]) {
-  n = F64(per_plot.size)
-  expect_near(found.mean, per_plot.sum() / n)
-  if per_plot.size == 1 {
-    expect found.standard_error is none
-    return
+fn Row.shown(self) -> ShownRow {
+  ShownRow {
+    species: @group.species,
+    diameter_class: @group.class,
+    trees_counted: @count,
+    trees_per_acre: F64(@trees_per_acre.mean),
+    trees_per_acre_se: @trees_per_acre.standard_error.map(figure => F64(figure)),
+    basal_area_per_acre: F64(@basal_area_per_acre.mean),
+    basal_area_per_acre_se: @basal_area_per_acre.standard_error.map(figure => F64(figure)),
   }
-
-  // The sample variance is half the mean squared difference between two plots.
-  variance = per_plot.sum(a => per_plot.sum(b => (a - b) * (a - b))) / (2.0 * n * (n - 1.0))
-  expect_near(found.standard_error else panic("it has no standard error"), (variance / n).sqrt())
-}
-
-fn expect_near(found: estimate.Figure, exact: F64) {
-  expect (F64(found) - exact).abs() <= 0.000_501 + exact * 1e-12
 }
 
 test "a table matches a plain model" (first: DrawnPlot, others: List<DrawnPlot>) {
-  plots = ([first] + others).map(drawn => Tally {
-    factor: drawn.factor,
-    trees: drawn.trees.map(((species, inches)) => tree(species.name, Diameter.units(inches.units))),
-  })
+  drawn = [first] + others
+  found = rows(drawn.map(plot => plot.tally())).map(each => each.shown())
 
-  found = rows(plots)
-
-  var expected_rows = 0
-  for species in Species.all.map<Text?>(each => each.name) + [none] {
-    for class in List.filled_by<Int?>(9, i => i * 2) + [none] {
-      group = Group { species, class }
-      count = plots.sum(plot => plot.trees.count(each => model_includes(group, each)))
-      if count == 0 and (species is not none or class is not none) { continue }
-      expected_rows += 1
-
-      var trees_per_acre = List<F64>(), basal_areas = List<F64>()
-      for plot in plots {
-        trees = plot.trees.filter(each => model_includes(group, each))
-        trees_per_acre.push(trees.sum(each => F64(plot.factor) / model_basal_area(each)))
-        basal_areas.push(F64(plot.factor) * F64(trees.size))
-      }
-
-      group_row = found.first_where(each => each.group == group) else panic("a row is missing")
-      expect group_row.count == count
-      expect_estimate(group_row.trees_per_acre, trees_per_acre)
-      expect_estimate(group_row.basal_area_per_acre, basal_areas)
-    }
-  }
-
-  expect found.size == expected_rows
+  // The thinnest trees stand for billions on an acre.
+  table_model.expect_stand_rows(found, drawn.map(plain_plot), relative_error: 1e-12)
 }
