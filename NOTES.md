@@ -10,8 +10,8 @@ None.
 3. An upload that's resent with the same device and sequence number changes nothing. It gets 200 if it
    has the same tally, whichever release acknowledged it, whatever the aliases are, and even once it's
    withdrawn. So a release that tightens a limit on uploads applies it only to those that aren't
-   resends. The same tally has the same stand, plot, factor and trees, in the same order, and its
-   species may differ only as the list of plots wouldn't show.
+   resends. The same tally has the same stand, plot, factor and trees, in the same order, as the list
+   of plots would show them.
 4. A stand with a single plot reports no standard error, rather than zero.
 5. No plot is counted twice, and a plot with no trees of some kind counts as a zero for that kind.
 6. A tally that the server has acknowledged is never lost or altered.

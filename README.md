@@ -1,12 +1,18 @@
 # Variable Radius Cruise Aggregator
 
-An HTTP service for a timber cruise. Field tablets upload the tallies of their prism plots, as many
-times as they like. The office downloads a stand table: trees and basal area per acre by species and
-two-inch diameter class, with standard errors across plots. It can combine several stands into a
-timber sale, and close the sale to fix the figures that bidders get. Where crews write one species in
-several ways, it can list those codes as aliases, and the tables count them together.
+This is an HTTP service for a timber cruise, which estimates a forest's timber from sample plots. At
+each plot, a cruiser counts the trees that look wider than a prism or an angle gauge. Field tablets
+upload those tallies, and may resend them as often as they like. The office downloads a stand table,
+which gives trees and basal area per acre by species and two-inch diameter class, with standard errors
+across plots.
+
+The office can also combine several stands into a timber sale, and close the sale to fix the figures
+that bidders get. Where crews write one species in several ways, it can list those codes as aliases,
+and the tables count them together.
 
 ## Running it
+
+Build the server and start it:
 
     stet build
     OFFICE_NAME=office OFFICE_PASSWORD='tall timber sale' tmp/main
@@ -17,30 +23,91 @@ requests, so put it behind a TLS proxy before tablets use it, and then set STET_
 Without that, everyone counts as one client, and a stranger's wrong passwords can keep the office
 from logging in.
 
-Log in, give a tablet its key, upload two plots and download the table:
+## From plots to a closed sale
 
-    URL=http://127.0.0.1:8080
-    field() { python3 -c "import json, sys; print(json.load(sys.stdin)['$1'])"; }
-    TOKEN=$(curl -s $URL/login --json '{"name": "office", "password": "tall timber sale"}' | field token)
-    KEY=$(curl -s -X POST $URL/devices/tablet-1/key -H "Authorization: Bearer $TOKEN" | field key)
+Run these commands in a second terminal, against a server with no data yet. They need curl and Python.
+First, log in as the office and give a tablet its key:
 
-    curl -s $URL/uploads -H "Authorization: Bearer $KEY" --json '{
-      "sequence": 1, "stand": "north-40", "plot": 1, "basal_area_factor": 20,
-      "trees": [{"species": "DF", "diameter": 12.4}, {"species": "DF", "diameter": 13.0}]}'
-    curl -s $URL/uploads -H "Authorization: Bearer $KEY" --json '{
-      "sequence": 2, "stand": "north-40", "plot": 2, "basal_area_factor": 20,
-      "trees": [{"species": "DF", "diameter": 11.0}]}'
+```sh
+URL=http://127.0.0.1:8080
+field() { python3 -c "import json, sys; print(json.load(sys.stdin)['$1'])"; }
+TOKEN=$(curl -s $URL/login --json '{"name": "office", "password": "tall timber sale"}' | field token)
+office() { curl -s -H "Authorization: Bearer $TOKEN" "$@"; }
+KEY=$(office -X POST $URL/devices/tablet-1/key | field key)
+upload() { curl -s -H "Authorization: Bearer $KEY" $URL/uploads --json "$1"; echo; }
+```
 
-    curl -s $URL/stands/north-40/table.csv -H "Authorization: Bearer $TOKEN"
+The tablet uploads two plots in each of two stands, and gets a receipt for each. In the second stand,
+the crew wrote Douglas-fir as PSME and not as DF.
 
-| Species | Diameter class (in) | Plots in stand | Trees counted | Trees per acre | Trees per acre SE | Basal area (sq ft per acre) | Basal area SE |
-|-|-|-|-|-|-|-|-|
-| DF | 12 | 2 | 2 | 27.077 | 3.228 | 20.000 | 0.000 |
-| DF | 14 | 2 | 1 | 10.849 | 10.849 | 10.000 | 10.000 |
-| DF | All classes | 2 | 3 | 37.926 | 7.621 | 30.000 | 10.000 |
-| All species | 12 | 2 | 2 | 27.077 | 3.228 | 20.000 | 0.000 |
-| All species | 14 | 2 | 1 | 10.849 | 10.849 | 10.000 | 10.000 |
-| All species | All classes | 2 | 3 | 37.926 | 7.621 | 30.000 | 10.000 |
+```sh
+upload '{"sequence": 1, "stand": "north-40", "plot": 1, "basal_area_factor": 20,
+  "trees": [{"species": "DF", "diameter": 12.4}, {"species": "DF", "diameter": 13.0}]}'
+upload '{"sequence": 2, "stand": "north-40", "plot": 2, "basal_area_factor": 20,
+  "trees": [{"species": "DF", "diameter": 11.0}]}'
+upload '{"sequence": 3, "stand": "creek", "plot": 1, "basal_area_factor": 40,
+  "trees": [{"species": "PSME", "diameter": 14.2}]}'
+upload '{"sequence": 4, "stand": "creek", "plot": 2, "basal_area_factor": 40,
+  "trees": [{"species": "PSME", "diameter": 12.0}, {"species": "PSME", "diameter": 13.5}]}'
+```
+```text
+{"device":"tablet-1","sequence":1}
+{"device":"tablet-1","sequence":2}
+{"device":"tablet-1","sequence":3}
+{"device":"tablet-1","sequence":4}
+```
+
+The office downloads a stand's table as a sheet. SE stands for standard error.
+
+```sh
+office $URL/stands/north-40/table.csv
+```
+```text
+Species,Diameter class (in),Plots in stand,Trees counted,Trees per acre,Trees per acre SE,Basal area (sq ft per acre),Basal area SE
+DF,12,2,2,27.077,3.228,20.000,0.000
+DF,14,2,1,10.849,10.849,10.000,10.000
+DF,All classes,2,3,37.926,7.621,30.000,10.000
+All species,12,2,2,27.077,3.228,20.000,0.000
+All species,14,2,1,10.849,10.849,10.000,10.000
+All species,All classes,2,3,37.926,7.621,30.000,10.000
+```
+
+To count the two codes as one species, it lists PSME as an alias of DF:
+
+```sh
+office -X PUT $URL/species/aliases --json '{"aliases": [{"code": "PSME", "species": "DF"}]}'; echo
+```
+```text
+{"aliases":[{"code":"PSME","species":"DF"}]}
+```
+
+Then it makes a sale of both stands, with their acres, and closes it:
+
+```sh
+office -X PUT $URL/sales/ridge --json '{
+  "stands": [{"stand": "north-40", "acres": 30}, {"stand": "creek", "acres": 10}]}'; echo
+office -X POST $URL/sales/ridge/close -o /dev/null -w '%{http_code}\n'
+```
+```text
+{"sale":"ridge","stands":[{"stand":"creek","acres":10.00},{"stand":"north-40","acres":30.00}],"closed_at":null,"out_of_date":false}
+200
+```
+
+The closed sale's sheet counts all six trees as DF. It stays the same from now on, whatever happens to
+the uploads or the aliases.
+
+```sh
+office $URL/sales/ridge/table.csv
+```
+```text
+Species,Diameter class (in),Plots in sale,Trees counted,Trees per acre,Trees per acre SE,Basal area (sq ft per acre),Basal area SE,Sale acres,Total trees,Total basal area (sq ft),Trees error (% at 95%),Basal area error (% at 95%)
+DF,12,4,3,26.674,6.811,20.000,5.000,40.00,1067,800.000,109.876,107.575
+DF,14,4,3,17.713,8.151,17.500,7.500,40.00,709,700.000,198.011,184.414
+DF,All classes,4,6,44.387,8.921,37.500,9.014,40.00,1775,1500.000,86.484,103.431
+All species,12,4,3,26.674,6.811,20.000,5.000,40.00,1067,800.000,109.876,107.575
+All species,14,4,3,17.713,8.151,17.500,7.500,40.00,709,700.000,198.011,184.414
+All species,All classes,4,6,44.387,8.921,37.500,9.014,40.00,1775,1500.000,86.484,103.431
+```
 
 ## Backups, and moving the data
 
@@ -130,112 +197,67 @@ and the smaller rules.
     has it. Withdrawing tallies frees none. Nothing that was saved is lost, and a closed sale's sheet is
     then as it was. If a faulty tablet filled it, revoke its key, which works while memory is full.
 
-## What's proved, and what isn't
+## What's proved
 
-The proofs hold for every input, in calls that return. They take the store, and the other libraries,
-at their word. Those about tables and replies stop short of the routes: that a route reads its request
-rightly, and sends what the proved code made, is only tested.
+`stet prove` proves these for every input, in calls that return. The proofs take the store and the
+other libraries at their word. Those about tables and replies cover the functions that make them, and
+not the routes that call those.
 
-Proved of the figures:
+**Stand tables**
 - Every diameter falls into exactly one two-inch class, and one on a boundary goes to the upper.
-- The trees per acre that one counted tree stands for, times its basal area, is the factor, to one
-  part in a trillion. Over a plot, that adds up to the factor times the count, to ten parts in a
-  trillion.
-- On a plot, a row's trees per acre are the sum of its trees', and its basal area per acre is exactly
-  the factor times their count.
-- A table has one row for each species and class that has a tree, and one for each of their totals.
-  Each counts just its own trees. Only the stand's total, which is always there, can have none.
-- A row's means and standard errors are over all of the stand's plots, with a zero for each plot that
-  lacks its trees. For basal area, they're the exact values, rounded to the nearest thousandth. For
-  trees per acre, they're the usual formulas as worked out in floating point, and then rounded by the
-  library. How near those come to the exact values is only tested.
-- A table of one plot has no standard errors, and a table of more has them all.
-- A stand's table is made of just that stand's uploads that aren't withdrawn, each once. It's refused
-  only if there are none. Which spellings it takes for one species is only tested.
-- The table's JSON reads back as the table. The sheet's writer is given a line for each row, whose
-  cells read back as the same figures, and are blank where a standard error is missing.
+- On a plot, trees per acre times basal area per tree adds up to the factor times the count, to ten
+  parts in a trillion.
+- A table is made of just its stand's uploads that aren't withdrawn, each once. It has one row for each
+  species and class that has a tree, and one for each total. Each row counts just its own trees.
+- Means and standard errors are over all of the plots, with a zero for each that lacks the row's trees.
+  For basal area they're exact until they're rounded, and for trees per acre they're the usual formulas
+  in floating point. A table of one plot has no standard errors, and a table of more has them all.
+- The JSON reads back as the table, and the cells that are written to the sheet have the same figures.
 
-Proved of uploads:
-- Receiving an upload whose device and sequence number are already saved changes nothing, and if it
-  has the same tally, it's reported as resent, even once it's withdrawn or with a blank species. An
-  upload is only reported as saved or resent if it's in the data, and one that's refused leaves no
-  trace.
-- A new upload is saved, and not as withdrawn, just when it has no blank species, its plot is free, and
-  its stand and its device are within their quotas. Which species are blank is only tested, and so are
-  the store's totals of trees, which two of those quotas use.
-- No route removes or alters a saved upload, except to mark it as withdrawn, and none undoes that.
-- No route saves an upload unless its caller's key is among that device's live keys, or withdraws
-  one unless its caller has the office's role. Identifying the caller is only tested.
+**Uploads and access**
+- An upload whose device and sequence number are already saved changes nothing, and it's acknowledged
+  just when it has the same tally. Whatever is acknowledged is in the data, and a refusal leaves no trace.
+- A new upload is saved just when it has no blank species, its plot is free and it's within the quotas.
+- No route removes or alters a saved upload, except to withdraw it, and none undoes that. Saving one
+  takes its device's live key, and withdrawing one takes the office's role.
 - Every route asks for the office's role, except the tablets' two, `/login`, `/logout`, `/password`
-  and `/healthz`. That the server is started with just those routes and that role is only tested.
-- The reply to an upload gives away nothing that's stored, beyond the outcome: saved, resent, or
-  which of the five refusals. Nothing is proved of how long a reply takes.
-- A tablet's highest sequence number is the highest of its own.
+  and `/healthz`.
+- What the reply to an upload says depends on nothing that's stored, beyond whether it's saved, resent
+  or refused, and why. A tablet's highest sequence number is the highest of its own.
 
-Proved of sales:
-- No route changes, reopens or removes a closed sale. Its table, and so its sheet, is the same
-  whatever is uploaded or withdrawn later, and whatever becomes of the aliases. That's about one
-  release: NOTES.md says what a later one has to keep.
-- Closing saves each stand's acres, its uploads that aren't withdrawn, each once, and the aliases of
-  that moment. Closing again, or being refused, changes nothing.
-- An open sale is never out of date. A closed one is if its stands' uploads differ from those at
-  closing. That it isn't otherwise is only tested.
-- The reply to an upload is the same whatever sales there are.
+**Sales and aliases**
+- Closing saves each stand's acres, its uploads that aren't withdrawn, and the aliases of that moment.
+  No route changes or removes a closed sale, and within one release its table never changes.
+- An open sale is never out of date, and a closed one is whenever its stands' uploads have changed.
+- Given a sale's plots, its rows count just their own trees, and have standard errors unless a stand has
+  a single plot. The cells that are written to its sheet have its table's figures.
+- Given a list of aliases, each tree under a code takes that code's species, and nothing else about a
+  tally changes. A stand's rows for all species are the same under any list.
 
-A sale's table is proved only step by step. Its figures per acre, totals and error percents are only
-tested, and so is that the steps are joined up: that an open sale uses today's uploads and aliases, a
-closed one uses those that it saved, and each row reaches the JSON as it was worked out. The steps:
-- The size check refuses a sale just when a stand has no plots, or there are too many plots or trees
-  in all. Counting those, and which refusal is given, are only tested.
-- The uploads that are gathered are those of the sale's stands that aren't withdrawn, each once.
-- There's one row for each species and class that has a tree, and one for each of their totals. Each
-  counts just its own trees.
-- If a stand has a single plot, no row has a standard error or an error percent. Otherwise every row
-  has its standard errors.
-- The sheet's writer is given a line for each row, whose cells read back as the same figures.
+The server also checks, as it runs, the ranges of what's sent, that a list of aliases has no clash, and
+that no plot has two tallies that count.
 
-Proved of aliases:
-- Before a table is worked out, each tree that's under a listed code is given that code's species.
-  Other trees keep theirs, and no diameter or factor changes. That the list is the one the office
-  sent, and that a code matches however it's typed, as ` psme` matches `PSME`, are only tested.
-- A stand's rows for all species are the same under any two lists. For a sale, that's only tested.
+## What's only tested
 
-Checked at run time: the ranges of what's uploaded, that a list of aliases has no code twice or as a
-species, and, on every change, that no plot has two tallies that count. The proved rules about what a
-route may save are checked on every change too.
+`stet test --scripts` tries these on examples and on drawn inputs, and compares many with plain models.
 
-Only tested:
-- That trees per acre are within rounding of a plain model's and of some that were worked out
-  separately, and the order of the rows.
-- The routes, and ignoring the case of names. Drawn runs of uploads, resends, withdrawals, new keys
-  and power failures are compared with a model through the routes, including the lists of stands and
-  plots.
-- That a resend of what an earlier release saved is read as the same tally, and so gets 200. The tests'
-  old data comes from a copy of the first release's rules for species, and not from its build.
-- That species which differ only in case, spacing or unseen characters share their rows, and that
-  others don't.
-- The JSON's names and nulls, and the sheet's headings and quoting.
-- That a tablet gets the same replies from the whole server, whatever another has sent or had
-  withdrawn, unless it tries a plot that's taken or a stand that's full. By filling a stand, a tablet
-  can learn how many trees the others counted there (see the limits above).
-- That an acknowledged tally, withdrawal or revocation outlasts crashes, power loss and a bad disk,
-  and that uploads which race or are cut off count once.
-- That a copy of a stopped server's data has its tables and keys, and that `/healthz` gives 200 while
-  the disk is full.
-- That logins and keys let in the right callers, and that a revoked key stops working.
-- A sale's figures, against a plain model in drawn runs through the routes, and against exact
-  fractions for the basal area of a sale of 100 stands. That includes that stands are weighed by acres
-  alone, that a sale of one stand has that stand's figures, and that ties round up. Student's t is
-  compared with separately worked values for every size of sale.
-- That a closing outlasts crashes, power loss and a bad disk, and takes one moment's stands and
-  uploads when requests race. That a tablet gets the same replies from the whole server with and
-  without sales, as long as memory and the disk have room.
-- That the list of aliases is saved and shown as it was sent, spelled as a table spells species, and
-  outlasts races and failures. Drawn lists are compared with the model, and with a crew that wrote the
-  species itself. That a tablet gets the same replies with and without aliases.
-- That an alias is accepted just when it fits both as it's sent and as it's shown, and can then be sent
-  back unchanged. That a longer one from an earlier release still shows and counts. That a refusal
-  names the first entry that clashes.
-- That a closed sale is the same in a later release, by one sale whose bytes are pinned in a test.
-- Stands, sales and aliases that are at their limits, on the built server (test/largest.py). A
-  device's quotas are tried only with small limits.
+- **Routes.** The server starts with the routes that the proofs are about, and each reads its request
+  rightly, knows its caller and sends what the proved code made. That includes logins, revoked keys, the
+  lists, the order of rows, the JSON's names and the sheet's headings and quoting.
+- **Figures.** A stand's trees per acre are within rounding of the exact values. A sale's table is made
+  from the right uploads and aliases, is refused when it should be, and has the right figures per acre,
+  totals and error percents.
+- **Species.** The tests say which species are blank, which spellings share a row, and that a code
+  matches however it's typed. They also check that a list of aliases is saved as it was sent, can be
+  sent back, and changes none of a sale's rows for all species.
+- **Closed sales.** One isn't out of date while its uploads are the same. One sale's bytes are pinned,
+  so that a later release can't change them unnoticed.
+- **Failures.** Whatever was acknowledged outlasts crashes, power loss and a bad disk, and requests that
+  race count once. A copy of a stopped server's data works as the original did.
+- **Privacy.** While memory and the disk have room, a tablet gets the same replies from the whole server
+  whatever the sales, the aliases and other tablets' tallies are, unless it tries a plot that's taken or
+  a stand that's full. Nothing checks how long a reply takes.
+- **Old data.** What an earlier release saved still counts and can be resent. The tests make that data
+  with a copy of the old rules, and not with an old build.
+- **Limits.** The quotas use the right totals of trees. test/largest.py fills stands, sales and aliases
+  to their limits on the built server, but a device's quotas are tried only with small limits.
